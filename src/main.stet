@@ -1,6 +1,8 @@
 // cartpack: the command line, and all reading and writing of files.
 
 import cli
+import error
+import file_trees
 import io
 import printf
 import system
@@ -12,8 +14,10 @@ import ./report
 data Options { command: Command }
 
 type Command =
-  | pack(folder: cli.File, cartridge: cli.File)  // pack every file below a folder
-  | list(cartridge: cli.File)                    // show where each asset lies
+  | pack(folder: cli.File, cartridge: cli.File)     // pack every file below a folder
+  | list(cartridge: cli.File)                       // show where each asset lies
+  | extract(cartridge: cli.File, folder: cli.File)  // write every asset into a new folder
+  | cat(cartridge: cli.File, asset: Text)           // write one asset to standard output
 
 Options is cli.Cli { command as "COMMAND" }
 
@@ -74,10 +78,41 @@ fn list(path: Path) {
   Console.print(report.summary(decoded, image.size))
 }
 
+// The folder appears whole or not at all, and only if its name is free or it's empty.
+fn extract(path: Path, folder: Path) {
+  image = io.read(path)
+  decoded = decode(image, path)
+  options = system.TreeOptions {
+    max_total_bytes: Size.largest(),
+    max_entries: Size.largest(),
+    max_name_bytes: Size.largest(),
+    max_depth: Size.largest(),
+    mode: 0o666,
+    allow_empty_target: true,
+  }
+
+  file_trees.save_tree_with(folder, options, (edit tree) => {
+    for i, entry in decoded.entries { tree.add_file(entry.name, add => add(decoded.contents(i))) }
+  })
+}
+
+fn find_asset(decoded: Cartridge, name: Str) -> Int {
+  decoded.entries.find_where(entry => entry.name == name)
+    else fail Refusal { message: "{name}: the cartridge has no such asset" }
+}
+
+fn cat(path: Path, name: Str) {
+  image = io.read(path)
+  decoded = decode(image, path)
+  io.with_stdout(add => add(decoded.contents(find_asset(decoded, name))))
+}
+
 fn run(command: Command) {
   match command {
     :pack(folder, out) => pack(folder.path(), out.path())
     :list(file) => list(file.path())
+    :extract(file, folder) => extract(file.path(), folder.path())
+    :cat(file, name) => cat(file.path(), name)
   }
 }
 
@@ -87,6 +122,7 @@ fn main() -> u8 {
     message = match e {
       Refusal(refusal) => refusal.message
       io.Error(failure) => failure.unquoted()
+      error.Error(failure) => "{failure.subject}: {failure}"
     }
 
     return io.report(1, "cartpack: {system.unquoted_line(message)}")

@@ -1,6 +1,7 @@
 // These tests run the real main on a simulated machine.
 import server/scenarios {
-  CommandResult, check_all_or_nothing, check_concurrent, read_file_bytes, run_command, write_file,
+  CommandResult, check_all_or_nothing, check_concurrent, read_file, read_file_bytes, run_command,
+  write_file,
 }
 
 // Runs a test's commands on a machine that has a folder of assets.
@@ -65,8 +66,37 @@ test "a wrong command line exits with 2" with scenarios {
   })
 }
 
+test "every asset comes back" with scenarios {
+  with_cartridge(() => {
+    expect run_command("extract cart out") == CommandResult {}
+    for name in ["sprites/dragon", "sprites/wyvern", "tunes/bass", "maps/cave", "maps/void"] {
+      original = read_file("game/{name}") else panic("it's in the game")
+      expect read_file("out/{name}") == original
+      expect run_command("cat cart {name}") == CommandResult { stdout: original }
+    }
+
+    expect run_command("cat cart maps") == refused("maps: the cartridge has no such asset")
+  })
+}
+
+test "extract leaves a folder that's in use alone" with scenarios {
+  with_cartridge(() => {
+    write_file("game/maps/cave", "new work")
+    expect run_command("extract cart game") == refused("game: it already exists")
+    expect read_file("game/maps/cave") == "new work"
+  })
+}
+
+test "whatever fails, extract writes every asset or none" with scenarios {
+  with_tool(() => {
+    write_file("other/y/z", "xz")
+    expect run_command("pack other cart").exit_code == 0
+    check_all_or_nothing("extract cart out", reads: ["pack out again"])
+  })
+}
+
 // The commands that read a cartridge, which is in the file `bad`.
-const readers: List<Text> = ["list bad"]
+const readers: List<Text> = ["list bad", "extract bad out", "cat bad maps/cave"]
 
 test "a damaged cartridge is refused" with scenarios {
   with_cartridge(() => {

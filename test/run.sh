@@ -21,6 +21,14 @@ printf '\000\377bass' > 'game/tunes/bass line é'
 "$PROGRAM" list cart | grep -F 'tunes/bass line é'
 "$PROGRAM" pack empty blank | grep -F '0 assets'
 
+"$PROGRAM" extract cart copy
+diff -r game copy
+"$PROGRAM" cat cart sprites/dragon | cmp - game/sprites/dragon
+"$PROGRAM" extract blank nothing
+diff -r empty nothing
+expect_refusal exists extract cart game
+expect_refusal exists extract cart cart
+
 head -c 40 cart > short
 expect_refusal truncated list short
 
