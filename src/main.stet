@@ -9,6 +9,7 @@ import system
 import ./builder { Asset }
 import ./cartridge { Cartridge }
 import ./report
+import ./sharing { Threshold }
 
 // Packs sprites, tunes and maps into a cartridge, overlapping them wherever their bytes agree.
 data Options { command: Command }
@@ -18,8 +19,15 @@ type Command =
   | list(cartridge: cli.File)                       // show where each asset lies
   | extract(cartridge: cli.File, folder: cli.File)  // write every asset into a new folder
   | cat(cartridge: cli.File, asset: Text)           // write one asset to standard output
+  | shares(cartridge: cli.File, Shares)             // report which assets share bytes
+
+data Shares {
+  asset: Text?,             // report only on this asset
+  at_least: Threshold = 1,  // leave out those that share fewer than N bytes
+}
 
 Options is cli.Cli { command as "COMMAND" }
+Shares is cli.Cli { asset as "ASSET", at_least as "--at-least N" }
 
 // A failure that's ready to be shown to the user.
 type Refusal { message: Text }
@@ -107,12 +115,24 @@ fn cat(path: Path, name: Str) {
   io.with_stdout(add => add(decoded.contents(find_asset(decoded, name))))
 }
 
+fn shares(path: Path, options: Shares) {
+  image = io.read(path)
+  decoded = decode(image, path)
+  if options.asset is some(name) {
+    chosen = find_asset(decoded, name)
+    report.shares_of(decoded, chosen, options.at_least, line => Console.print(line))
+  } else {
+    report.all_shares(decoded, options.at_least, line => Console.print(line))
+  }
+}
+
 fn run(command: Command) {
   match command {
     :pack(folder, out) => pack(folder.path(), out.path())
     :list(file) => list(file.path())
     :extract(file, folder) => extract(file.path(), folder.path())
     :cat(file, name) => cat(file.path(), name)
+    :shares(file, options) => shares(file.path(), options)
   }
 }
 

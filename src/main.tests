@@ -62,7 +62,9 @@ test "pack refuses what it can't pack, and saves nothing" with scenarios {
 
 test "a wrong command line exits with 2" with scenarios {
   with_tool(() => {
-    expect run_command(each("", "pack game", "squash game cart")).exit_code == 2
+    expect run_command(
+      each("", "pack game", "squash game cart", "shares cart --at-least 0")
+    ).exit_code == 2
   })
 }
 
@@ -95,8 +97,31 @@ test "whatever fails, extract writes every asset or none" with scenarios {
   })
 }
 
+test "shares reports who shares what" with scenarios {
+  with_cartridge(() => {
+    twins = "sprites/dragon = sprites/wyvern: identical, 10 bytes\n"
+    cave = "sprites/dragon[1..4] = maps/cave[0..3]: 3 bytes, 726167\n"
+    bass = "sprites/dragon[6..10] = tunes/bass[0..4]: 4 bytes, 7461696c\n"
+    expect run_command("shares cart") == CommandResult { stdout: twins + cave + bass }
+    expect run_command("shares cart --at-least 4") == CommandResult { stdout: twins + bass }
+  })
+}
+
+test "shares reports on one asset" with scenarios {
+  with_cartridge(() => {
+    lines = """
+      sprites/wyvern[0..10] = sprites/dragon[0..10]: 10 bytes, 647261676f6e7461...
+      sprites/wyvern[6..10] = tunes/bass[0..4]: 4 bytes, 7461696c
+      """
+    expect run_command("shares cart sprites/wyvern --at-least 4")
+      == CommandResult { stdout: "{lines}\n" }
+    expect run_command("shares cart maps/void") == CommandResult {}
+    expect run_command("shares cart x") == refused("x: the cartridge has no such asset")
+  })
+}
+
 // The commands that read a cartridge, which is in the file `bad`.
-const readers: List<Text> = ["list bad", "extract bad out", "cat bad maps/cave"]
+const readers: List<Text> = ["list bad", "extract bad out", "cat bad maps/cave", "shares bad"]
 
 test "a damaged cartridge is refused" with scenarios {
   with_cartridge(() => {
