@@ -1,0 +1,101 @@
+#!/usr/bin/env python3
+# Packs 20,000 made-up assets of about 4 MB, in several shapes, with the built program. Each
+# cartridge is read back here from the format's description, as the console would read it.
+import os
+import random
+import struct
+import subprocess
+import time
+import zlib
+
+COUNT = 20_000
+SIZE = 200
+MAX_SECONDS = 10
+rng = random.Random(1)
+
+
+def noise():
+    """Almost nothing overlaps, so the index is as large as it can be."""
+    return [rng.randbytes(SIZE) for _ in range(COUNT)], None
+
+
+def game():
+    """Runs of common rows and phrases, in many sizes."""
+    motifs = [rng.randbytes(8) for _ in range(40)] + [bytes(8)] * 10
+    return [b"".join(rng.choices(motifs, k=rng.randint(0, 50))) for _ in range(COUNT)], None
+
+
+def windows():
+    """Cuts from one source, which the packer has to put together again."""
+    source = rng.randbytes(50 * (COUNT - 1) + SIZE)
+    return [source[50 * i : 50 * i + SIZE] for i in range(COUNT)], len(source)
+
+
+def two_letters():
+    """Every asset has short overlaps with thousands of others."""
+    return [bytes(byte & 1 for byte in rng.randbytes(SIZE)) for _ in range(COUNT)], None
+
+
+def padded():
+    """Every end overlaps one beginning in 190 ways, and only one can have it."""
+    ends = [b"\1%08d\1" % i + bytes(190) for i in range(COUNT - 1)]
+    return ends + [bytes(190) + b"\2"], SIZE * (COUNT - 1) + 1
+
+
+def blank():
+    """Every asset is inside the longest."""
+    return [bytes(i % 400) for i in range(COUNT)], 399
+
+
+def run(*arguments):
+    start = time.monotonic()
+    done = subprocess.run([os.environ["PROGRAM"], *arguments], check=True, stdout=subprocess.PIPE)
+    return done.stdout, time.monotonic() - start
+
+
+def read_cartridge(image):
+    magic, size, count, names_size = struct.unpack_from("<4sIII", image)
+    assert magic == b"OCP1" and size == len(image)
+    assert image[-4:] == struct.pack("<I", zlib.crc32(image[:-4]))
+    names_start = 16 + 12 * count
+    names = image[names_start : names_start + names_size]
+    data = image[names_start + names_size : -4]
+    assets, name_start = {}, 0
+    for start, size, name_end in struct.iter_unpack("<III", image[16:names_start]):
+        assets[names[name_start:name_end].decode()] = data[start : start + size]
+        name_start = name_end
+    return assets, len(data)
+
+
+def read_file(path):
+    with open(path, "rb") as file:
+        return file.read()
+
+
+kinds = ["sprites", "tunes", "maps"]
+for kind in kinds:
+    os.makedirs(f"assets/{kind}")
+
+for shape in [noise, windows, two_letters, padded, blank, game]:
+    contents, best_size = shape()
+    rng.shuffle(contents)
+    assets = {f"{kinds[i % 3]}/{i}": asset for i, asset in enumerate(contents)}
+    for name, asset in assets.items():
+        with open(f"assets/{name}", "wb") as file:
+            file.write(asset)
+
+    summary, seconds = run("pack", "assets", "cart")
+    print(f"{shape.__name__}: {seconds:.2f} s, {summary.decode().strip()}")
+    assert seconds < MAX_SECONDS
+    found, data_size = read_cartridge(read_file("cart"))
+    assert found == assets
+    assert data_size <= sum(map(len, contents))
+    assert best_size in (None, data_size)
+
+    report, seconds = run("shares", "cart")
+    print(f"  shares: {seconds:.2f} s, {len(report.splitlines())} lines")
+    assert seconds < MAX_SECONDS
+
+assert len(run("list", "cart")[0].splitlines()) == COUNT + 2
+print(f"extract: {run('extract', 'cart', 'copy')[1]:.2f} s")
+assert all(read_file(f"copy/{name}") == asset for name, asset in assets.items())
