@@ -12,6 +12,8 @@ pub type NodeId = u32
 // The node of no bytes, where every chain of links ends.
 pub const root: NodeId = 0
 
+const prefetch_distance = 16
+
 // The strings are known by their positions in the sorted list, so those with the same beginning
 // are a range, `first..end`. A node's children run up to the next node's first child.
 type Node { first: u32, end: u32, first_child: NodeId = 0, link: NodeId = root }
@@ -54,6 +56,8 @@ inline fn Index.add_children(edit self, parent: NodeId, length: Int, strings: [[
   node = @nodes[parent]
   var first = node.first
   while first < node.end {
+    // Each string is in a different cache line, and those just ahead are read next.
+    if strings.get(first + prefetch_distance) is some(ahead) { ahead.prefetch(length) }
     byte = strings[first].get(length) else {
       @leaves[first] = parent
       return
