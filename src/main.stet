@@ -8,6 +8,7 @@ import printf
 import system
 import ./builder { Asset }
 import ./cartridge { Cartridge }
+import ./packer
 import ./report
 import ./sharing { Threshold }
 
@@ -32,13 +33,20 @@ Shares is cli.Cli { asset as "ASSET", at_least as "--at-least N" }
 // A failure that's ready to be shown to the user.
 type Refusal { message: Text }
 
+const too_large = "the assets and their cartridge each have to be under 4 GiB"
+
 // Returns the files below the folder, in order of their names.
 fn read_assets(path: Path) -> List<Asset> {
   folder = io.Folder.open_to_read(path)
-  var assets = List<Asset>()
-  for entry in folder.walk(enter: _ => true) {
-    if entry.stat.kind is :folder { continue }
+  entries = folder.walk(enter: _ => true).filter(entry => entry.stat.kind is not :folder)
 
+  // A stray huge file is refused before it can fill the memory.
+  if entries.sum(entry => i128(entry.stat.size)) > packer.max_total_size {
+    fail Refusal { message: too_large }
+  }
+
+  var assets = List<Asset>()
+  for entry in entries {
     // To pass over a link would make a cartridge that lacks an asset.
     if entry.stat.kind is not :file {
       fail Refusal { message: "{folder.name_of(entry.name)}: it isn't a plain file or a folder" }
@@ -63,7 +71,7 @@ fn pack(folder: Path, out: Path) {
         name = printf.replace_control_chars(bad.name)
         "{name}: a name has to be UTF-8, with no control characters"
       }
-      cartridge.TooLarge(_) => "the assets and their cartridge each have to be under 4 GiB"
+      cartridge.TooLarge(_) => too_large
     }
 
     fail Refusal { message }

@@ -38,3 +38,8 @@ rm game/link
 mkfifo game/pipe
 expect_refusal "isn't a plain file" pack game cart
 rm game/pipe
+
+# The file is sparse, so it takes no room.
+truncate -s 4G game/huge
+expect_refusal 'under 4 GiB' pack game cart
+rm game/huge
