@@ -15,3 +15,21 @@
 5. The report names the assets that share bytes, all of them and no others.
 6. Extracting never replaces a file of mine, or writes outside the folder that I named.
 7. Twenty thousand assets totalling a few megabytes pack in seconds, whatever their bytes are.
+
+## Other rules
+- Among overlaps of one length, the one whose bytes sort last is joined first. Then the left piece
+  whose last asset's bytes sort first wins, and then the right piece whose first asset's do. Pieces
+  that overlap nothing more are laid out in the order of their first assets' bytes. So the packed
+  data doesn't depend on the assets' names.
+- `pack` takes every file below the folder, hidden ones too. It refuses a link or a special file, a
+  name that isn't UTF-8 or has control characters, and a cartridge that would be inside the folder.
+- `pack` replaces an existing file at the cartridge's path. Empty folders, modes and times aren't kept.
+- An empty asset is allowed. It lies at 0, and shares nothing.
+- The assets together, and the cartridge, each have to be under 4 GiB, as offsets have 32 bits.
+- A cartridge is also refused if it has bytes after its end, a wrong checksum, or names that are
+  invalid, repeated or out of order.
+- `extract` needs a folder that's new or empty, inside one that exists, and it can't be named as `.`.
+  It refuses a cartridge with a name like its own scratch folder's, `.partial-tree-of-…`, whose
+  assets `cat` can still read.
+- Assets share bytes only if they lie on the same bytes of the cartridge. Equal bytes in two places
+  aren't reported.

@@ -1,0 +1,1 @@
+f~ÛÿB<½ÿ

@@ -1,0 +1,1 @@
+<00$&+0$$&+0+&$$
