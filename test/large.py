@@ -72,6 +72,13 @@ def read_file(path):
         return file.read()
 
 
+def write_file(path, contents):
+    # Some file systems flush a file that's emptied and written again, which is slow for so many.
+    with open(os.open(path, os.O_WRONLY | os.O_CREAT, 0o666), "wb") as file:
+        file.write(contents)
+        file.truncate()
+
+
 kinds = ["sprites", "tunes", "maps"]
 for kind in kinds:
     os.makedirs(f"assets/{kind}")
@@ -81,8 +88,7 @@ for shape in [noise, windows, two_letters, padded, blank, game]:
     rng.shuffle(contents)
     assets = {f"{kinds[i % 3]}/{i}": asset for i, asset in enumerate(contents)}
     for name, asset in assets.items():
-        with open(f"assets/{name}", "wb") as file:
-            file.write(asset)
+        write_file(f"assets/{name}", asset)
 
     summary, seconds = run("pack", "assets", "cart")
     print(f"{shape.__name__}: {seconds:.2f} s, {summary.decode().strip()}")
