@@ -1,28 +1,24 @@
 // Turns named assets into a cartridge, and reads it back before anyone can save it.
 
+import ./asset_folder { Assets }
 import ./cartridge { Entry, TooLarge }
 import ./packer
 
-pub data Asset { name: Text, contents: List<u8> }
-
 pub data BadName { name: Text }
 
-// The assets have to be in rising order of their names.
-pub fn build(assets: [Asset]) -> List<u8> fails BadName | TooLarge {
-  require every i in 1..assets.size { assets[i - 1].name < assets[i].name }
+pub fn build(assets: Assets) -> List<u8> fails BadName | TooLarge {
+  tested claim if succeeds { is_faithful(result, assets) }
 
-  claim if succeeds { is_faithful(result, assets) }
-
-  for asset in assets {
-    if not cartridge.is_valid_name(asset.name) { fail BadName { name: asset.name } }
+  names = List.filled_by(assets.names.count(), i => assets.names.text_at(i))
+  for name in names {
+    if not cartridge.is_valid_name(name) { fail BadName { name } }
   }
 
-  if assets.sum(asset => asset.contents.size) > packer.max_total_size { fail TooLarge {} }
-  packing = packer.pack(assets.map(asset => asset.contents[..]))
-  entries = List.filled_by(assets.size, i => Entry {
-    name: assets[i].name,
+  packing = packer.pack(assets.contents.slices())
+  entries = List.filled_by(names.size, i => Entry {
+    name: names[i],
     start: u32(packing.starts[i]),
-    size: u32(assets[i].contents.size),
+    size: u32(assets.contents.at(i).size),
   })
 
   image = cartridge.encode(entries, packing.data)
@@ -31,14 +27,14 @@ pub fn build(assets: [Asset]) -> List<u8> fails BadName | TooLarge {
 }
 
 // Whether the image is a cartridge of exactly these assets, whose data is no longer than they are.
-fn is_faithful(image: [u8], assets: [Asset]) -> Bool {
+fn is_faithful(image: [u8], assets: Assets) -> Bool {
   decoded = cartridge.decode(image) catch _ { return false }
-  if decoded.entries.size != assets.size { return false }
-  for i, asset in assets {
-    if decoded.entries[i].name != asset.name or decoded.contents(i) != asset.contents {
+  if decoded.entries.size != assets.names.count() { return false }
+  for i, entry in decoded.entries {
+    if entry.name.bytes != assets.names.at(i) or decoded.contents(i) != assets.contents.at(i) {
       return false
     }
   }
 
-  decoded.data.size <= assets.sum(asset => asset.contents.size)
+  decoded.data.size <= assets.contents.bytes.size
 }

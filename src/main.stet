@@ -1,4 +1,4 @@
-// cartpack: the command line, and all reading and writing of files.
+// cartpack: the command line.
 
 import cli
 import error
@@ -6,9 +6,10 @@ import file_trees
 import io
 import printf
 import system
-import ./builder { Asset }
+import ./asset_folder
+import ./builder
+import ./byte_strings
 import ./cartridge { Cartridge }
-import ./packer
 import ./report
 import ./sharing { Threshold }
 
@@ -35,28 +36,20 @@ type Refusal { message: Text }
 
 const too_large = "the assets and their cartridge each have to be under 4 GiB"
 
-// Returns the files below the folder, in order of their names.
-fn read_assets(path: Path) -> List<Asset> {
-  folder = io.Folder.open_to_read(path)
-  entries = folder.walk(enter: _ => true).filter(entry => entry.stat.kind is not :folder)
-
-  // A stray huge file is refused before it can fill the memory.
-  if entries.sum(entry => i128(entry.stat.size)) > packer.max_total_size {
-    fail Refusal { message: too_large }
-  }
-
-  var assets = List<Asset>()
-  for entry in entries {
-    // To pass over a link would make a cartridge that lacks an asset.
-    if entry.stat.kind is not :file {
-      fail Refusal { message: "{folder.name_of(entry.name)}: it isn't a plain file or a folder" }
+fn build(folder: Path) -> List<u8> {
+  builder.build(asset_folder.read(folder)) catch e {
+    message = match e {
+      asset_folder.NotPlain(odd) => "{odd.path}: it isn't a plain file or a folder"
+      builder.BadName(bad) => {
+        name = printf.replace_control_chars(bad.name)
+        "{name}: a name has to be UTF-8, with no control characters"
+      }
+      byte_strings.TooLarge(_) | cartridge.TooLarge(_) => too_large
+      io.Error(failure) => failure.unquoted()
     }
 
-    assets.push(Asset { name: entry.name, contents: folder.read(entry.name) })
+    fail Refusal { message }
   }
-
-  assets.sort_by(asset => asset.name[..])
-  assets
 }
 
 fn pack(folder: Path, out: Path) {
@@ -64,19 +57,7 @@ fn pack(folder: Path, out: Path) {
     fail Refusal { message: "{out}: the cartridge can't be inside the folder that's being packed" }
   }
 
-  assets = read_assets(folder)
-  image = builder.build(assets) catch e {
-    message = match e {
-      builder.BadName(bad) => {
-        name = printf.replace_control_chars(bad.name)
-        "{name}: a name has to be UTF-8, with no control characters"
-      }
-      cartridge.TooLarge(_) => too_large
-    }
-
-    fail Refusal { message }
-  }
-
+  image = build(folder)
   io.save(out, image)
   Console.print(report.summary(decode(image, out), image.size))
 }

@@ -156,3 +156,20 @@ test "two commands at once act as if one ran after the other" (
 ) with scenarios {
   with_cartridge(() => check_concurrent(first.arguments, second.arguments))
 }
+
+test "pack finds files of any size, in order of their whole paths" with scenarios {
+  with_tool(() => {
+    // A slash sorts between a dot and a digit, and the large file doesn't fit the reader's buffer.
+    names = ["a.x", "a/b.x", "a/b/c", "a/b0", "a0", "large", "é/ü"]
+    for name in names {
+      write_file("mixed/{name}", name.repeat(if name == "large" { 14_000 } else { 1 }))
+    }
+
+    expect run_command("pack mixed cart").exit_code == 0
+    listed = run_command("list cart").stdout
+    expect listed.lines()[1..=names.size].map(line => line[23..]) == names.map(name => name[..])
+    for name in names {
+      expect read_file("mixed/{name}") == run_command("cat cart {name}").stdout
+    }
+  })
+}

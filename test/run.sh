@@ -43,3 +43,12 @@ rm game/pipe
 truncate -s 4G game/huge
 expect_refusal 'under 4 GiB' pack game cart
 rm game/huge
+
+printf x > "game/$(printf 'a\377')"
+expect_refusal 'has to be UTF-8' pack game cart
+
+# This has too many bytes to be read before the folder has been surveyed.
+mkdir wide
+truncate -s 17M wide/blank
+printf x > wide/small
+"$PROGRAM" pack wide cart | grep -F '17,825,793 bytes packed'

@@ -1,0 +1,154 @@
+// Reads every file below a folder, on all cores.
+//
+// Nearly all of the time goes to system calls, so the first attempt reads the files without asking
+// for all their sizes beforehand. If that meets anything unusual, or a great many bytes, the second
+// attempt surveys the folder before it reads.
+
+import cores
+import io
+import unix { FileInfo }
+import ./byte_strings { ByteStrings, TooLarge, max_total_size }
+
+// The names are paths below the folder, in rising order.
+pub data Assets { names: ByteStrings, contents: ByteStrings }
+
+// A link or a special file. To pass over one would make a cartridge that lacks an asset.
+pub data NotPlain { path: Text }
+
+// How many bytes may be read, in one batch and in all.
+type Limits { batch: Int, total: Int }
+
+// These keep stray huge files from filling the memory before they've been refused.
+const before_survey = Limits { batch: 16 << 20, total: 256 << 20 }
+const after_survey = Limits { batch: max_total_size, total: max_total_size }
+
+const files_per_batch = 256
+
+pub fn read(path: Path) -> Assets {
+  folder = io.Folder.open_to_read(path)
+  read_files(folder, list_quickly(folder), before_survey) catch _ {
+    read_files(folder, survey(folder), after_survey)
+  }
+}
+
+// Returns the names of the files, unless they can't all be packed.
+fn survey(folder: io.Folder) -> ByteStrings {
+  entries = folder.walk(enter: _ => true).filter(entry => entry.stat.kind is not :folder)
+  if entries.sum(entry => i128(entry.stat.size)) > max_total_size { fail TooLarge {} }
+  if entries.first_where(entry => entry.stat.kind is not :file) is some(entry) {
+    fail NotPlain { path: folder.name_of(entry.name) }
+  }
+
+  ByteStrings.of(entries.map(entry => entry.name.bytes).sorted())
+}
+
+// The paths of what's directly in one folder, in rising order. A subfolder's ends with a slash, so
+// that it sorts where its files belong.
+type Listing { paths: ByteStrings, subfolders: List<Int> }
+
+// Returns the names of the files, if the folders' own listings say that all of them are plain.
+fn list_quickly(top: io.Folder) -> ByteStrings {
+  var listings = Map<Text, Listing>(), level: List<Text> = [""]
+  while not level.is_empty() {
+    found = cores.map(level, prefix => {
+      with_subfolder(top, prefix.trim_suffix("/"), folder => list_folder(folder, prefix))
+    })
+
+    var below = List<Text>()
+    for i, listing in take found {
+      for at in listing.subfolders { below.push(listing.paths.text_at(at)) }
+      listings[level[i]] = listing
+    }
+
+    level = below
+  }
+
+  var names = ByteStrings()
+  add_files(edit names, listings, "")
+  names
+}
+
+fn list_folder(folder: io.Folder, prefix: Str) -> Listing {
+  var names = ByteStrings()
+  loop {
+    :ok(entries) =
+      FileInfo.read_names(folder.handle, names.count() == 0) else fail folder.error("", :other)
+    if entries.is_empty() { break }
+    for entry in entries {
+      if entry.kind is not :file | :folder { fail folder.error("", :not_file) }
+      slash = if entry.kind is :folder { "/" } else { "" }
+      if entry.name.is_ascii() {
+        names.push_joined(entry.name, slash)
+      } else {
+        names.push_joined(entry.text(), slash)
+      }
+    }
+  }
+
+  var sorted = names.slices(), listing = Listing { paths: ByteStrings(), subfolders: [] }
+  sorted.sort_by(name => name)
+  for i, name in sorted {
+    if name.ends_with("/") { listing.subfolders.push(i) }
+    listing.paths.push_joined(prefix, name)
+  }
+
+  listing
+}
+
+// It's as deep as the folders are, and the system limits the length of a path.
+fn add_files(edit names: ByteStrings, listings: Map<Text, Listing>, prefix: Str) {
+  listing = listings.get(prefix) else panic("every subfolder was listed")
+  var from = 0
+  for at in listing.subfolders {
+    names.extend(listing.paths, from, at)
+    add_files(edit names, listings, listing.paths.text_at(at))
+    from = at + 1
+  }
+
+  names.extend(listing.paths, from, listing.paths.count())
+}
+
+fn read_files(top: io.Folder, take names: ByteStrings, limits: Limits) -> Assets {
+  firsts = List.filled_by(names.count().ceil_div(files_per_batch), i => i * files_per_batch)
+  contents = cores.fold(
+    firsts,
+    :in_order,
+    ByteStrings(),
+    first => read_batch(top, names, first, limits.batch),
+    (edit all, take batch) => {
+      if all.bytes.size + batch.bytes.size > limits.total { fail TooLarge {} }
+      all.extend(batch, 0, batch.count())
+    },
+  )
+
+  Assets { names, contents }
+}
+
+fn read_batch(top: io.Folder, names: ByteStrings, first: Int, max_bytes: Int) -> ByteStrings {
+  paths = List.filled_by(min(files_per_batch, names.count() - first), i => names.text_at(first + i))
+  var batch = ByteStrings()
+  for siblings in paths.chunks_by(path => split_path(path).0) {
+    with_subfolder(top, split_path(siblings[0]).0, folder => {
+      for path in siblings {
+        batch.push(folder.read(split_path(path).1, max_bytes: max_bytes - batch.bytes.size))
+      }
+    })
+  }
+
+  batch
+}
+
+// A bare name in an open folder takes the fewest system calls. The path "" is the top itself.
+pub fn with_subfolder<T: Owned, E>(
+  top: io.Folder,
+  path: Str,
+  work: fn(io.Folder) -> T fails E | io.Error,
+) -> T {
+  if path.is_empty() { work(top) } else { work(top.subfolder(path)) }
+}
+
+// Returns the path of the folder that a file is in, and its name there.
+pub fn split_path(path: Str) -> (Str, Str) {
+  slash = path.find_last('/') else return (path[..0], path)
+  (path[..slash], path[slash + 1..])
+}

@@ -1,0 +1,54 @@
+// Many short strings of bytes in one buffer, which spares an allocation and a pointer for each.
+
+// Offsets have 32 bits, and the index of overlaps needs a number for each byte and one more.
+pub const max_total_size = 0xffff_fffe
+
+pub type ByteStrings {
+  pub readonly bytes: List<u8> = [],  // The strings, end to end.
+  pub readonly ends: List<u32> = [],  // Where each of them ends.
+} where bytes.size <= max_total_size
+
+// The strings would have more than `max_total_size` bytes.
+pub data TooLarge {}
+
+pub fn ByteStrings.new() -> ByteStrings { ByteStrings {} }
+
+pub fn ByteStrings.of(strings: [[u8]]) -> ByteStrings fails TooLarge {
+  var all = ByteStrings {}
+  for string in strings { all.push(string) }
+  all
+}
+
+pub inline fn ByteStrings.count(self) -> Int { @ends.size }
+
+pub inline fn ByteStrings.start(self, index: Int) -> u32 {
+  if index == 0 { 0 } else { @ends[index - 1] }
+}
+
+pub inline fn ByteStrings.at(self, index: Int) -> [u8] { @bytes[@start(index)..@ends[index]] }
+
+// For strings that were added as text.
+pub inline fn ByteStrings.text_at(self, index: Int) -> Str {
+  @at(index).utf8() else panic("only text was added")
+}
+
+pub fn ByteStrings.slices(self) -> List<[u8]> { List.filled_by(@count(), index => @at(index)) }
+
+pub fn ByteStrings.push(edit self, string: [u8]) fails TooLarge { @push_joined("", string) }
+
+// Adds one string, which is made of two parts.
+pub fn ByteStrings.push_joined(edit self, first: [u8], second: [u8]) fails TooLarge {
+  if @bytes.size + first.size + second.size > max_total_size { fail TooLarge {} }
+  @bytes.extend(first)
+  @bytes.extend(second)
+  @ends.push(u32(@bytes.size))
+}
+
+// Adds the strings at `from..to` in another list.
+pub fn ByteStrings.extend(edit self, more: ByteStrings, from: Int, to: Int) fails TooLarge {
+  added = more.bytes[more.start(from)..more.start(to)]
+  if @bytes.size + added.size > max_total_size { fail TooLarge {} }
+  shift = @bytes.size - more.start(from)
+  for end in more.ends[from..to] { @ends.push(u32(end + shift)) }
+  @bytes.extend(added)
+}
