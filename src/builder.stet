@@ -14,7 +14,7 @@ pub fn build(assets: Assets) -> List<u8> fails BadName | TooLarge {
     if not cartridge.is_valid_name(name) { fail BadName { name } }
   }
 
-  packing = packer.pack(assets.contents.slices())
+  packing = packer.pack(assets.contents)
   entries = List.filled_by(names.size, i => Entry {
     name: names[i],
     start: u32(packing.starts[i]),

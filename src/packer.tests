@@ -46,7 +46,7 @@ fn plain_pack(assets: [List<u8>]) -> List<u8> {
 }
 
 fn expect_plain_packing(assets: [List<u8>]) {
-  packing = pack(assets.map(asset => asset[..]))
+  packing = pack(ByteStrings.of(assets.map(asset => asset[..])))
   expect packing.data == plain_pack(assets)
   expect packing.data.size <= assets.sum(asset => asset.size)
   for i, asset in assets {
@@ -54,7 +54,9 @@ fn expect_plain_packing(assets: [List<u8>]) {
   }
 }
 
-fn packed(words: [Str]) -> Text { pack(words.map(word => word.bytes)).data.utf8_lossy() }
+fn packed(words: [Str]) -> Text {
+  pack(ByteStrings.of(words.map(word => word.bytes))).data.utf8_lossy()
+}
 
 test "examples worked by hand" {
   expect packed([]) == "" and packed(["", ""]) == ""
@@ -105,5 +107,5 @@ test "matches the plain version on many cuts from one source" {
 test "the order of the assets doesn't change the data" (words: List<List<Bit>>) {
   assets = words.map(word => word.map(bit => u8(bit)))
   slices = assets.map(asset => asset[..])
-  expect pack(slices).data == pack(slices.reversed()).data
+  expect pack(ByteStrings.of(slices)).data == pack(ByteStrings.of(slices.reversed())).data
 }

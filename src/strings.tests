@@ -1,0 +1,34 @@
+import random
+
+fn expect_plain_strings(assets: [List<u8>]) {
+  all = ByteStrings.of(assets.map(asset => asset[..]))
+  strings = Strings(all)
+  var expected = assets.sorted()
+  expected.dedup()
+  expected.retain(asset => assets.all(other => other == asset or not other.starts_with(asset)))
+  expected.retain(asset => not asset.is_empty())
+  expect strings.slices().map(string => copy string) == expected
+
+  for i in 1..expected.size {
+    expect strings.shared[i] == expected[i - 1].common_prefix(expected[i]).size
+  }
+
+  var sources = 0
+  for i, asset in assets {
+    if strings.is_source(i) { sources += 1 }
+    if asset.is_empty() { continue }
+    expect strings.string_of[i] == expected.find_where(string => string.starts_with(asset))
+  }
+
+  expect sources == expected.size
+}
+
+test "matches a plain sort on any bytes" (assets: List<List<u8>>) { expect_plain_strings(assets) }
+
+test "matches a plain sort where assets begin alike, and zeros look like a key's padding" {
+  var rng = random.new(each(0..20))
+  expect_plain_strings(List.filled_by(rng.below(70), _ => {
+    zeros = if rng.below(2) == 0 { rng.below(16) } else { 150 + rng.below(16) }
+    List.filled(zeros, u8(0)) + List.filled_by(rng.below(4), _ => u8(rng.below(2)))
+  }))
+}
