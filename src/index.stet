@@ -95,7 +95,7 @@ pub fn Index.length(self, id: NodeId) -> Int {
 pub fn Index.strings_from(self, id: NodeId) -> (Int, Int) { (@nodes[id].first, @nodes[id].end) }
 
 // A place in a longer string.
-pub data Inside { host: Int, offset: Int }
+pub data Inside { host: u32, offset: u32 }
 
 // Returns, for each string, a place where it's found whole inside another, if there is one.
 //
@@ -107,7 +107,7 @@ pub fn Index.find_hosts(self) -> List<Inside?> {
     if node.link == root { continue }
     guest = @nodes[node.link].first
     if @leaves[guest] == node.link and hosts[guest] is none {
-      hosts[guest] = Inside { host: node.first, offset: @length(u32(id)) - @length(node.link) }
+      hosts[guest] = Inside { host: node.first, offset: u32(@length(u32(id)) - @length(node.link)) }
     }
   }
 

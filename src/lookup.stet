@@ -1,0 +1,160 @@
+// Finds the strings that agree with a stretch of text, by a hash of its first bytes and then a
+// binary search. The hash only narrows the search, so a collision costs time and changes no answer.
+
+import ./strings { Extent, Strings }
+
+// A *window* is a stretch of 1, 2, 4 or more bytes, and its *level* is that power of two.
+pub type Level = Int where 0 <= it < level_count
+pub const level_count = 9
+pub const max_width = 1 << (level_count - 1)
+
+pub inline fn width_of(level: Level) -> Int { 1 << level }
+
+// Returns the level of the widest window that fits in so many bytes.
+pub inline fn level_of(size: u32) -> Level {
+  require size > 0
+
+  min(size.bit_width() - 1, level_count - 1)
+}
+
+// A hash is the sum of each byte times its own power of one odd number. So the hash of a window
+// follows from those of its halves, as `left + powers[half - 1] * right`.
+pub const powers: List<u32> = powers_of(0x9e37_79b3)
+
+fn powers_of(base: u32) -> List<u32> {
+  var all: List<u32> = [base]
+  for i in 1..max_width { all.push(all[i - 1] *% base) }
+  all
+}
+
+pub simd fn hash_of(window: [u8]) -> u32 {
+  factors = powers[..window.size]
+  var hash = u32(0)
+  for i, byte in window { hash = hash +% u32(byte) *% factors[i] }
+  hash
+}
+
+// How much more a search may do, in about nanoseconds.
+pub data Budget { left: Int }
+
+// The bytes repeat so much that comparing them could take quadratic time.
+pub data OverBudget {}
+
+pub inline fn Budget.spend(edit self, cost: Int) fails OverBudget {
+  @left -= cost
+  if @left < 0 { fail OverBudget {} }
+}
+
+// Returns a budget for one of several parts that run at once, some of which need more than others.
+pub fn Budget.share(self, parts: Int) -> Budget { Budget { left: 4 * @left / parts } }
+
+pub data Member { string: u32, extent: Extent }
+
+// The members whose first windows have one hash are all in `first..end`. A free slot ends at 0.
+type Slot { hash: u32 = 0, first: u32 = 0, end: u32 = 0 }
+
+// A hash that finds so many slots taken isn't stored, and is searched for among all the members.
+const max_probes = 32
+const prefetch_distance = 8
+
+pub type Lookup { text: [u8], pub readonly members: List<Member>, slots: List<Slot> }
+
+// Holds the strings that are wanted, all of which have to be as long as the level's window.
+pub fn Lookup.new(strings: Strings, level: Level, is_wanted: fn(Int) -> Bool) -> Lookup {
+  from strings
+
+  width = width_of(level)
+  var members = List<Member>(), firsts = List<u32>(), shared = u32(0)
+  for string, extent in strings.extents {
+    shared = min(shared, strings.shared[string])
+    if not is_wanted(string) { continue }
+    if shared < width { firsts.push(u32(members.size)) }
+    members.push(Member { string: u32(string), extent })
+    shared = extent.size
+  }
+
+  text = strings.assets.bytes[..]
+  hashes = List.filled_by(firsts.size, i => {
+    if firsts.get(i + prefetch_distance) is some(ahead) {
+      text.prefetch(members[ahead].extent.start)
+    }
+
+    hash_of(members[firsts[i]].extent.of(text)[..width])
+  })
+
+  var lookup = Lookup { text, members, slots: List.filled(2 * firsts.size + max_probes, Slot {}) }
+  for i, hash in hashes {
+    if hashes.get(i + prefetch_distance) is some(ahead) { lookup.prefetch(ahead) }
+    at = lookup.find_slot(hash) else continue
+    first = if lookup.slots[at].end == 0 { firsts[i] } else { lookup.slots[at].first }
+    lookup.slots[at] = Slot { hash, first, end: firsts.get(i + 1) else u32(lookup.members.size) }
+  }
+
+  lookup
+}
+
+inline fn Lookup.home(self, hash: u32) -> Int {
+  Int((u64(hash) * u64(@slots.size - max_probes)) >> 32)
+}
+
+pub inline fn Lookup.prefetch(self, hash: u32) { @slots.prefetch(@home(hash)) }
+
+// Returns the hash's slot, or the free one where it belongs.
+inline fn Lookup.find_slot(self, hash: u32) -> Int? {
+  home = @home(hash)
+  for at in home..home + max_probes {
+    if @slots[at].end == 0 or @slots[at].hash == hash { return at }
+  }
+
+  none
+}
+
+// Returns a range that has every member whose first window has this hash.
+pub inline fn Lookup.candidates(self, hash: u32) -> (Int, Int) {
+  at = @find_slot(hash) else return (0, @members.size)
+  (@slots[at].first, @slots[at].end)
+}
+
+// Two strings *agree* if one begins with the other.
+type Comparison = before | agrees | after
+
+inline fn Lookup.compare(self, member: Int, query: [u8], edit budget: Budget) -> Comparison {
+  bytes = @members[member].extent.of(@text)
+  common = bytes.common_prefix(query).size
+  budget.spend(8 + common / 16)
+  if common == bytes.size or common == query.size { return :agrees }
+  if bytes[common] < query[common] { :before } else { :after }
+}
+
+// Returns a member in the range that agrees with the query.
+pub inline fn Lookup.find(self, range: (Int, Int), query: [u8], edit budget: Budget) -> Int? {
+  var low = range.0, high = range.1
+  while low < high {
+    middle = (low + high) / 2
+    match @compare(middle, query, edit budget) {
+      :before => low = middle + 1
+      :agrees => return middle
+      :after => high = middle
+    }
+  }
+
+  none
+}
+
+// Returns the first and the last of the members in the range that agree with the query.
+pub fn Lookup.find_all(self, range: (Int, Int), query: [u8], edit budget: Budget) -> (Int, Int)? {
+  found = try @find(range, query, edit budget)
+  (@furthest(found, range.0, query, edit budget), @furthest(found, range.1 - 1, query, edit budget))
+}
+
+// Starts from a member that agrees, and returns the one nearest to `limit` that does too.
+inline fn Lookup.furthest(self, found: Int, limit: Int, query: [u8], edit budget: Budget) -> Int {
+  if found == limit or @compare(limit, query, edit budget) is :agrees { return limit }
+  var inside = found, outside = limit
+  while (outside - inside).abs() > 1 {
+    middle = (inside + outside) / 2
+    if @compare(middle, query, edit budget) is :agrees { inside = middle } else { outside = middle }
+  }
+
+  inside
+}

@@ -1,0 +1,28 @@
+// Made-up assets for the tests of the packer's parts.
+import random
+import ./byte_strings { ByteStrings }
+
+pub fn byte_strings_of(assets: [List<u8>]) -> ByteStrings {
+  ByteStrings.of(assets.map(asset => asset[..]))
+}
+
+// Returns assets of every level's size, which are often inside each other or overlap. They're cut
+// from one source of runs and recurring phrases, and some have a byte changed.
+pub fn cuts(seed: Int, count: Int) -> List<List<u8>> {
+  var rng = random.new(seed)
+  letters = 2 + rng.below(6)
+  longest_run = [3, 12, 40, 300][rng.below(4)]
+  phrases = List.filled_by(6, _ => List.filled_by(1 + rng.below(20), _ => u8(rng.below(letters))))
+  var source = List<u8>()
+  while source.size < 1500 {
+    source.extend(phrases[rng.below(phrases.size)])
+    source.grow_by(rng.below(longest_run), u8(rng.below(2)))
+  }
+
+  List.filled_by(count, _ => {
+    size = rng.below(2 << rng.below(9))
+    var asset = copy source[rng.below(source.size - size + 1)..][..size]
+    if size > 0 and rng.below(4) == 0 { asset[rng.below(size)] = u8(rng.below(256)) }
+    asset
+  })
+}
