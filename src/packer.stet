@@ -1,8 +1,11 @@
 // Packs byte strings into one, by the greedy approach to the shortest common superstring.
 
 import ./byte_strings { ByteStrings }
-import ./index { Index }
-import ./joins
+import ./index { Index, Inside }
+import ./joins { Chains, Join }
+import ./lookup { Budget, OverBudget }
+import ./overlaps
+import ./sieve
 import ./strings { Strings }
 
 pub data Packing {
@@ -17,35 +20,60 @@ pub fn pack(assets: ByteStrings) -> Packing {
     result.data[result.starts[i]..].starts_with(assets.at(i))
   }
 
-  sorted = Strings(assets)
-  Packing { data, starts } = take pack_strings(sorted.slices())
-  Packing {
-    data,
-    starts: List.filled_by(assets.count(), i => {
-      if assets.at(i).is_empty() { 0 } else { starts[sorted.string_of[i]] }
-    }),
-  }
+  strings = Strings(assets)
+  max_cost = max(assets.bytes.size * budget_per_byte, min_budget)
+  lay_out(strings, arrange_by_sieve(strings, max_cost) catch OverBudget(_) {
+    arrange_by_index(strings)
+  })
 }
 
-fn pack_strings(strings: [[u8]]) -> Packing {
-  index = Index(strings)
+// The sieve usually takes a small part of the index's time and memory, but long repeats can make it
+// quadratic. So it gives way to the index once it has taken about half as long as that would.
+const budget_per_byte = 32
+const min_budget = 1_000_000
+
+// Each string is inside another, or else in a chain.
+type Arrangement { hosts: List<Inside?>, chains: Chains }
+
+fn arrange_by_sieve(strings: Strings, max_cost: Int) -> Arrangement fails OverBudget {
+  var budget = Budget { left: max_cost }
+  sieve.Sifted { hosts, marks } = take sieve.sift(strings, edit budget)
+  chains = overlaps.join_greedily(strings, marks, hosts.map(host => host is none), edit budget)
+  Arrangement { hosts, chains }
+}
+
+fn arrange_by_index(strings: Strings) -> Arrangement {
+  index = Index(strings.slices())
   hosts = index.find_hosts()
   chains = joins.join_greedily(index, hosts.map(host => host is none))
+  Arrangement { hosts, chains }
+}
 
-  var data = List<u8>(), starts = List.filled(strings.size, 0)
-  for first in chains.firsts {
-    var step: joins.Join? = joins.Join { next: first, overlap: 0 }
+fn lay_out(strings: Strings, arrangement: Arrangement) -> Packing {
+  var data = List<u8>(), starts = List.filled(strings.count(), 0)
+  for first in arrangement.chains.firsts {
+    var step: Join? = Join { next: first, overlap: 0 }
     while step is some(join) {
       starts[join.next] = data.size - join.overlap
-      data.extend(strings[join.next][join.overlap..])
-      step = chains.joins[join.next]
+      data.extend(strings.at(join.next)[join.overlap..])
+      step = arrangement.chains.joins[join.next]
     }
   }
 
   // A host may be inside another in turn. It's longer than its guest, so it's placed first.
-  for guest in strings.sorted_indexes((a, b) => a.size > b.size) {
-    if hosts[guest] is some(place) { starts[guest] = starts[place.host] + place.offset }
+  var guests = List<(Int, Inside)>()
+  for guest, host in arrangement.hosts {
+    if host is some(place) { guests.push((guest, place)) }
   }
 
-  Packing { data, starts }
+  guests.sort_by_int(((guest, _)) => -Int(strings.extents[guest].size))
+  for (guest, place) in guests { starts[guest] = starts[place.host] + place.offset }
+
+  assets = strings.assets
+  Packing {
+    data,
+    starts: List.filled_by(assets.count(), asset => {
+      if assets.at(asset).is_empty() { 0 } else { starts[strings.string_of[asset]] }
+    }),
+  }
 }

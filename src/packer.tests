@@ -1,4 +1,5 @@
 import random
+import ./samples
 
 // The plain version follows SPEC.md word for word: it compares every pair of whole pieces, and
 // really joins them. `first` and `last` are the assets at a piece's ends, which break ties.
@@ -108,4 +109,30 @@ test "the order of the assets doesn't change the data" (words: List<List<Bit>>) 
   assets = words.map(word => word.map(bit => u8(bit)))
   slices = assets.map(asset => asset[..])
   expect pack(ByteStrings.of(slices)).data == pack(ByteStrings.of(slices.reversed())).data
+}
+
+fn expect_same_arrangement(assets: [List<u8>]) {
+  all = samples.byte_strings_of(assets)
+  strings = Strings(all)
+  expect arrange_by_sieve(strings, 1 << 40) == arrange_by_index(strings)
+}
+
+test "the sieve and the index arrange assets of every level alike" {
+  expect_same_arrangement(samples.cuts(each(0..20), 60))
+}
+
+test "the same, on generated cuts" (seed: u16, count: u8) {
+  expect_same_arrangement(samples.cuts(seed, count))
+}
+
+test "the same, with enough offers to be found in several parts" {
+  var rng = random.new(1)
+  expect_same_arrangement(List.filled_by(700, _ => List.filled_by(12, _ => u8(rng.below(2)))))
+}
+
+test "long repeats are left to the index" {
+  long = List.filled(8000, u8(0))
+  all = samples.byte_strings_of([long + [1] + long, long + [2]])
+  expect arrange_by_sieve(Strings(all), min_budget) fails OverBudget {}
+  expect pack(all).starts == [0, 8001]
 }
