@@ -9,6 +9,7 @@
 import masks
 import parallel
 import cpu/simd
+import cpu/simd512
 import ./index { Inside }
 import ./lookup {
   Budget, Level, Lookup, hash_of, level_count, level_of, max_width, powers, width_of,
@@ -31,17 +32,23 @@ const max_parts = 64
 // Nearly every narrower window begins some string, so those are only tested to find guests.
 const first_selective_level = 2
 
-// The filter has a cell of two bits for each range of hashes.
+// The filter has a cell of two bits for each set of hashes, and at least 16 cells for each window.
 const begins_string = 1
 const begins_guest = 2
-const cells_per_window = 16
 
 type Filter {
   cells: List<u32>,
-  shift: Int where 0 <= it < 32,  // Takes a hash to the number of its cell.
   guests: Lookup,
   leading_runs: List<Int>,  // The sizes of the runs of one byte that guests begin with, in order.
+} where cells.size.is_power_of_two()
+
+inline fn word_of(hash: u32, words: Size) -> u32 {
+  require words.is_power_of_two()
+
+  (hash >> 4) & u32.wrap(words - 1)
 }
+
+inline fn shift_of(hash: u32) -> Int { Int(2 * (hash >> 28)) }
 
 fn Filter.new(strings: Strings, level: Level) -> Filter {
   width = width_of(level)
@@ -55,20 +62,19 @@ fn Filter.new(strings: Strings, level: Level) -> Filter {
     if level_of(extent.size) == level { windows[windows.size - 1].1 |= begins_guest }
   }
 
-  cell_bits = u64(windows.size * cells_per_window).bit_width().clamp(4, 32)
-  var cells = List.filled(1 << (cell_bits - 4), u32(0))
+  var cells = List.filled(1 << u32(windows.size).bit_width(), u32(0))
   text = strings.assets.bytes[..]
   for i, (start, flags) in windows {
     if windows.get(i + 8) is some(ahead) { text.prefetch(ahead.0) }
-    cell = hash_of(text[start..][..width]) >> (32 - cell_bits)
-    cells[cell >> 4] |= flags << Int(2 * (cell & 15))
+    hash = hash_of(text[start..][..width])
+    cells[word_of(hash, cells.size)] |= flags << shift_of(hash)
   }
 
   var leading_runs = guests.members.map(guest => run_size(guest.extent.of(text)))
   leading_runs.retain(size => size >= width)
   leading_runs.sort()
   leading_runs.dedup()
-  Filter { cells, shift: 32 - cell_bits, guests, leading_runs }
+  Filter { cells, guests, leading_runs }
 }
 
 // Returns how many times the first byte comes in a row.
@@ -208,8 +214,8 @@ simd fn Filter.test(
   require marks.size <= block_words
 
   simd.enable_gathers()
+  simd512.enable()
   cells = @cells[..]
-  shift = @shift
   for word in 0..marks.size {
     tested = active[word]
     var strings = u64(0), guests = u64(0)
@@ -217,7 +223,7 @@ simd fn Filter.test(
       for part in 0..4 {
         var flags = [u32(0); 16]
         for k in 0..16 {
-          flags[k] = flags_of(cells, hashes[64 * word + 16 * part + k] >> shift)
+          flags[k] = flags_of(cells, hashes[64 * word + 16 * part + k])
         }
 
         strings |= u64(masks.bitmask_x16(k => flags[k] & begins_string != 0)) << (16 * part)
@@ -227,7 +233,7 @@ simd fn Filter.test(
       var left = tested
       while left != 0 {
         bit = left.trailing_zeros() & 63
-        flags = flags_of(cells, hashes[64 * word + bit] >> shift)
+        flags = flags_of(cells, hashes[64 * word + bit])
         strings |= u64(flags & begins_string != 0) << bit
         guests |= u64(flags & begins_guest != 0) << bit
         left = masks.clear_first_set_bit(left)
@@ -240,7 +246,11 @@ simd fn Filter.test(
   }
 }
 
-inline fn flags_of(cells: [u32], cell: u32) -> u32 { cells[cell >> 4] >> Int(2 * (cell & 15)) }
+inline fn flags_of(cells: [u32], hash: u32) -> u32 {
+  require cells.size.is_power_of_two()
+
+  cells[word_of(hash, cells.size)] >> shift_of(hash)
+}
 
 // Looks for the level's guests at each hit. No hit is in an asset before `first_asset`.
 fn Sifter.find_guests(edit self, start: Int, words: Int, level: Level, first_asset: Int) {
