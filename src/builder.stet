@@ -16,7 +16,7 @@ pub fn build(assets: Assets) -> List<u8> fails BadName | TooLarge {
 
   packing = packer.pack(assets.contents)
   entries = List.filled_by(names.size, i => Entry {
-    name: names[i],
+    name: names[i].bytes,
     start: u32(packing.starts[i]),
     size: u32(assets.contents.at(i).size),
   })
@@ -29,9 +29,10 @@ pub fn build(assets: Assets) -> List<u8> fails BadName | TooLarge {
 // Whether the image is a cartridge of exactly these assets, whose data is no longer than they are.
 fn is_faithful(image: [u8], assets: Assets) -> Bool {
   decoded = cartridge.decode(image) catch _ { return false }
-  if decoded.entries.size != assets.names.count() { return false }
-  for i, entry in decoded.entries {
-    if entry.name.bytes != assets.names.at(i) or decoded.contents(i) != assets.contents.at(i) {
+  if decoded.directory.count != assets.names.count() { return false }
+  for i in 0..decoded.directory.count {
+    if decoded.directory.entry(i).name != assets.names.at(i)
+        or decoded.contents(i) != assets.contents.at(i) {
       return false
     }
   }

@@ -15,7 +15,7 @@ test "any assets can be built and read back" (contents: List<List<u8>>) {
   })
 
   decoded = cartridge.decode(image)
-  expect List.filled_by(decoded.entries.size, i => copy decoded.contents(i)) == contents
+  expect List.filled_by(decoded.directory.count, i => copy decoded.contents(i)) == contents
 }
 
 test "a name that a cartridge can't hold is refused" {

@@ -12,23 +12,53 @@ must not panic
 import crc
 
 const magic = "OCP1"
-const header_size = 16
+pub const header_size = 16
 const entry_size = 12
 const checksum_size = 4
 pub const max_size = 0xffff_ffff
 
-// Where an asset lies in the packed data.
-pub data Entry { name: Str, start: u32, size: u32 }
+// Where an asset lies in the packed data. Its name is UTF-8.
+pub data Entry { name: [u8], start: u32, size: u32 }
 
-pub fn Entry.end(self) -> Int { Int(@start) + @size }
+pub inline fn Entry.end(self) -> Int { Int(@start) + @size }
 
-pub type Cartridge { pub readonly entries: List<Entry>, pub readonly data: [u8] }
-  claim every entry in @entries { Int(entry.start) + entry.size <= @data.size }
+// A directory that has been checked. Its entries are read in place.
+pub type Directory {
+  pub readonly count: u32,
+  pub readonly data_size: Size,
+  rows: [u8],
+  names: [u8],
+} where rows.size == entry_size * Int(count)
+  claim every i in 0..@count { is_inside(@rows, i, @names.size, @data_size) }
+
+spec fn is_inside(rows: [u8], i: Int, names_size: Int, data_size: Int) -> Bool {
+  Int(rows.load_le32(12 * i)) + rows.load_le32(12 * i + 4) <= data_size
+    and rows.load_le32(12 * i + 8) <= names_size
+    and (i == 0 or rows.load_le32(12 * i - 4) <= rows.load_le32(12 * i + 8))
+}
+
+pub inline fn Directory.entry(self, index: Int) -> Entry {
+  require 0 <= index < @count
+
+  claim result.end() <= @data_size
+
+  at = index * entry_size
+  name_start = if index == 0 { u32(0) } else { @rows.load_le32(at - 4) }
+  name = @names[name_start..@rows.load_le32(at + 8)]
+  Entry { name, start: @rows.load_le32(at), size: @rows.load_le32(at + 4) }
+}
+
+pub inline fn Directory.data_start(self) -> Int { header_size + @rows.size + @names.size }
+
+pub inline fn Directory.image_size(self) -> Int { @data_start() + @data_size + checksum_size }
+
+pub type Cartridge { pub readonly directory: Directory, pub readonly data: [u8] }
+  claim @data.size == @directory.data_size
 
 pub fn Cartridge.contents(self, index: Int) -> [u8] {
-  require 0 <= index < @entries.size
+  require 0 <= index < @directory.count
 
-  entry = @entries[index]
+  entry = @directory.entry(index)
   @data[entry.start..entry.end()]
 }
 
@@ -68,6 +98,23 @@ pub fn is_valid_name(name: Str) -> Bool {
   not name.split('/').any(part => part == "" or part == "." or part == "..")
 }
 
+// Whether the text is printable ASCII in which no slash comes before a slash or a dot. Then a name
+// that's cut from it can only be invalid at its ends.
+simd fn is_plain(text: [u8]) -> Bool {
+  last = text.last() else return true
+  var odd = u8(not (' ' <= last <= '~'))
+  for i in 1..text.size {
+    (byte, next) = (text[i - 1], text[i])
+    odd |= u8((byte < ' ') | (byte > '~') | ((byte == '/') & ((next == '/') | (next == '.'))))
+  }
+
+  odd == 0
+}
+
+inline fn has_plain_ends(name: [u8]) -> Bool {
+  name.size > 0 and name[0] != '/' and name[0] != '.' and name[name.size - 1] != '/'
+}
+
 // Writes the entries as they are. `decode` accepts the result if they lie in the data, and their
 // names are valid and in rising order.
 pub fn encode(entries: [Entry], data: [u8]) -> List<u8> fails TooLarge {
@@ -94,55 +141,83 @@ pub fn encode(entries: [Entry], data: [u8]) -> List<u8> fails TooLarge {
   image
 }
 
-// Checks a whole cartridge. The result borrows the names and the data from the image.
+// Checks the header, given the first bytes of a cartridge and its whole size. Returns the size of
+// its *head*, which is all that comes before the data.
+pub fn head_size(first_bytes: [u8], image_size: Size) -> Size fails Damaged {
+  claim if succeeds {
+    first_bytes.size >= 16
+      and first_bytes.load_le32(4) == image_size
+      and result == 16 + 12 * Int(first_bytes.load_le32(8)) + first_bytes.load_le32(12)
+      and result + 4 <= image_size
+  }
+
+  if not magic.bytes.starts_with(first_bytes.first_items(magic.size)) { fail :not_a_cartridge }
+  if first_bytes.size < header_size or image_size < header_size + checksum_size { fail :truncated }
+  size = first_bytes.load_le32(4)
+  if image_size < size { fail :truncated }
+  if image_size > size { fail :trailing_bytes }
+
+  data_start = header_size + Int(first_bytes.load_le32(8)) * entry_size + first_bytes.load_le32(12)
+  if data_start + checksum_size > image_size { fail :directory_too_large }
+  data_start
+}
+
+// Checks all but the checksum, given at least the head of a cartridge, and its whole size.
+pub fn decode_head(head: [u8], image_size: Size) -> Directory fails Damaged {
+  claim if succeeds { head.size >= 16 and head.load_le32(4) == image_size }
+
+  // The entries are the cartridge's own, and the data is what lies between the names and the
+  // checksum. So Directory's claim is about the cartridge.
+  claim if succeeds {
+    result.count == head.load_le32(8)
+      and result.rows == head[16..16 + 12 * Int(result.count)]
+      and result.names.size == head.load_le32(12)
+      and 16 + 12 * Int(result.count) + head.load_le32(12) + result.data_size + 4 == image_size
+  }
+
+  data_start = head_size(head, image_size)
+  if head.size < data_start { fail :truncated }
+  count = head.load_le32(8)
+  names_start = header_size + Int(count) * entry_size
+  rows = head[header_size..names_start]
+  names = head[names_start..data_start]
+  data_size = image_size - checksum_size - data_start
+
+  are_plain = is_plain(names)
+  var previous = names[..0], name_start = u32(0)
+  for index in 0..count {
+    invariant every i in 0..index { is_inside(rows, i, names.size, data_size) }
+    invariant index == 0 or name_start == rows.load_le32(12 * Int(index) - 4)
+
+    at = Int(index) * entry_size
+    name_end = rows.load_le32(at + 8)
+    name = names.slice(name_start, name_end) else fail :bad_name(index)
+    is_valid =
+      (are_plain and has_plain_ends(name)) or (name.utf8() is some(text) and is_valid_name(text))
+    if not is_valid or not previous.less(name) { fail :bad_name(index) }
+    if Int(rows.load_le32(at)) + rows.load_le32(at + 4) > data_size { fail :points_outside(index) }
+    (previous, name_start) = (name, name_end)
+  }
+
+  Directory { count, data_size, rows, names }
+}
+
+// Checks a whole cartridge. The result borrows the directory and the data from the image.
 pub fn decode(image: [u8]) -> Cartridge fails Damaged {
   claim if succeeds { image.size >= 20 and image.load_le32(4) == image.size }
-
-  // The data is what lies between the names and the checksum.
   claim if succeeds {
-    result.entries.size == image.load_le32(8)
-      and result.data == image[16 + 12 * result.entries.size + image.load_le32(12)..image.size - 4]
+    result.directory.count == image.load_le32(8)
+      and result.directory.rows == image[16..16 + 12 * Int(image.load_le32(8))]
+      and result.data
+        == image[16 + 12 * Int(image.load_le32(8)) + image.load_le32(12)..image.size - 4]
   }
 
-  // The entries are the directory's own numbers, so Cartridge's claim is about the directory.
-  claim if succeeds {
-    every i in 0..result.entries.size {
-      result.entries[i].start == image.load_le32(16 + 12 * i)
-        and result.entries[i].size == image.load_le32(20 + 12 * i)
-    }
-  }
-
-  if not magic.bytes.starts_with(image.first_items(magic.size)) { fail :not_a_cartridge }
-  if image.size < header_size + checksum_size { fail :truncated }
-  size = image.load_le32(4)
-  if image.size < size { fail :truncated }
-  if image.size > size { fail :trailing_bytes }
-
-  count = Int(image.load_le32(8))
-  names_start = header_size + count * entry_size
-  data_start = names_start + image.load_le32(12)
-  data_end = image.size - checksum_size
-  if data_start > data_end { fail :directory_too_large }
-  names = image[names_start..data_start]
-  data = image[data_start..data_end]
-
-  var entries = List<Entry>(), name_start = u32(0)
-  for index in 0..count {
-    at = header_size + index * entry_size
-    name_end = image.load_le32(at + 8)
-    name = names.slice(name_start, name_end)?.utf8() else fail :bad_name(index)
-    if not is_valid_name(name) { fail :bad_name(index) }
-    if entries.last() is some(previous) and previous.name >= name { fail :bad_name(index) }
-
-    entry = Entry { name, start: image.load_le32(at), size: image.load_le32(at + 4) }
-    if entry.end() > data.size { fail :points_outside(index) }
-    entries.push(entry)
-    name_start = name_end
-  }
+  directory = decode_head(image, image.size)
 
   // This comes last, so that a fault in the directory is reported as what it is.
+  data_end = image.size - checksum_size
   if crc.crc32(0, image[..data_end]) != image.load_le32(data_end) { fail :bad_checksum }
-  Cartridge { entries, data }
+  Cartridge { directory, data: image[directory.data_start()..data_end] }
 }
 
 // Whatever is cut from the end of a good cartridge, the rest is refused.

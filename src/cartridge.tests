@@ -1,5 +1,9 @@
 import crc
 
+fn Cartridge.entries(self) -> List<Entry> {
+  List.filled_by(@directory.count, i => @directory.entry(i))
+}
+
 fn sample() -> List<u8> {
   encode(
     [Entry { name: "a/x", start: 0, size: 3 }, Entry { name: "b", start: 1, size: 4 }],
@@ -27,7 +31,7 @@ test "the format, worked by hand" {
 
   image = sample()
   cartridge = decode(image)
-  expect cartridge.entries.map(entry => entry.name) == ["a/x", "b"]
+  expect cartridge.entries().map(entry => entry.name) == ["a/x".bytes, "b".bytes]
   expect cartridge.contents(0) == "hel".bytes and cartridge.contents(1) == "ello".bytes
 }
 
@@ -42,7 +46,7 @@ test "decoding undoes encoding" (data: List<u8>, cuts: List<(u8, u8)>) {
 
   image = encode(entries, data)
   cartridge = decode(image)
-  expect cartridge.entries == entries and cartridge.data == data
+  expect cartridge.entries() == entries and cartridge.data == data
 }
 
 test "a cartridge of the wrong length is refused" {
@@ -63,6 +67,19 @@ test "a directory that points outside is refused, even with a good checksum" {
 test "a name that could leave the folder or upset a terminal is refused" {
   name = each("", "/etc/x", "../x", "a/../../x", "a//b", "a/", ".", "a\nb", "\u{1b}[2J")
   expect decode(with_names([name])) fails :bad_name(0)
+}
+
+test "the quick test of names agrees with the full one" {
+  letters = "a./\u{7f}"
+  for number in 0..1 << 10 {
+    word = List.filled_by(5, i => letters[(number >> (2 * i)) & 3]).utf8_lossy()
+    for cut in 0..=5 {
+      (first, second) = (word[..cut], word[cut..])
+      expect is_accepted(with_names([first])) == is_valid_name(first)
+      expect is_accepted(with_names([first, second]))
+        == (is_valid_name(first) and is_valid_name(second) and first < second)
+    }
+  }
 }
 
 test "names have to rise" {

@@ -1,15 +1,16 @@
 // cartpack: the command line.
 
 import cli
+import cores
 import error
 import file_trees
 import io
 import printf
-import system
+import system { Stdout }
 import ./asset_folder
 import ./builder
 import ./byte_strings
-import ./cartridge { Cartridge }
+import ./cartridge { Cartridge, Directory }
 import ./report
 import ./sharing { Threshold }
 
@@ -59,7 +60,7 @@ fn pack(folder: Path, out: Path) {
 
   image = build(folder)
   io.save(out, image)
-  Console.print(report.summary(decode(image, out), image.size))
+  Console.print(report.summary(decode(image, out).directory))
 }
 
 fn decode(image: [u8], path: Path) -> Cartridge {
@@ -68,11 +69,27 @@ fn decode(image: [u8], path: Path) -> Cartridge {
   cartridge.decode(image) catch e { fail Refusal { message: "{path}: {e}" } }
 }
 
+// Lines are made in batches on all cores, while earlier batches are being written.
+const lines_per_batch = 2048
+
+// Prints the lines for `0..count`, which `lines_of` makes a range at a time.
+inline fn print_in_batches(count: Int, lines_of: concurrent fn(Int, Int) -> List<u8>) {
+  firsts = List.filled_by(count.ceil_div(lines_per_batch), batch => batch * lines_per_batch)
+  cores.fold(
+    firsts,
+    :in_order,
+    (),
+    first => lines_of(first, min(first + lines_per_batch, count)),
+    (edit _, take lines) => Stdout.write(lines),
+  )
+}
+
 fn list(path: Path) {
   image = io.read(path)
-  decoded = decode(image, path)
-  report.directory(decoded.entries, line => Console.print(line))
-  Console.print(report.summary(decoded, image.size))
+  directory = decode(image, path).directory
+  Console.print(report.directory_heading)
+  print_in_batches(directory.count, (from, to) => report.directory_lines(directory, from, to))
+  Console.print(report.summary(directory))
 }
 
 // The folder appears whole or not at all, and only if its name is free or it's empty.
@@ -89,30 +106,50 @@ fn extract(path: Path, folder: Path) {
   }
 
   file_trees.save_tree_with(folder, options, (edit tree) => {
-    for i, entry in decoded.entries { tree.add_file(entry.name, add => add(decoded.contents(i))) }
+    for i in 0..decoded.directory.count {
+      tree.add_file(decoded.directory.entry(i).name.utf8_lossy(), add => add(decoded.contents(i)))
+    }
   })
 }
 
-fn find_asset(decoded: Cartridge, name: Str) -> Int {
-  decoded.entries.find_where(entry => entry.name == name)
-    else fail Refusal { message: "{name}: the cartridge has no such asset" }
+fn find_asset(directory: Directory, name: Str) -> Int {
+  for index in 0..directory.count {
+    if directory.entry(index).name == name.bytes { return index }
+  }
+
+  fail Refusal { message: "{name}: the cartridge has no such asset" }
 }
 
 fn cat(path: Path, name: Str) {
   image = io.read(path)
   decoded = decode(image, path)
-  io.with_stdout(add => add(decoded.contents(find_asset(decoded, name))))
+  io.with_stdout(add => add(decoded.contents(find_asset(decoded.directory, name))))
 }
 
-fn shares(path: Path, options: Shares) {
+fn shares_of(path: Path, name: Str, at_least: Threshold) {
   image = io.read(path)
   decoded = decode(image, path)
-  if options.asset is some(name) {
-    chosen = find_asset(decoded, name)
-    report.shares_of(decoded, chosen, options.at_least, line => Console.print(line))
-  } else {
-    report.all_shares(decoded, options.at_least, line => Console.print(line))
-  }
+  chosen = find_asset(decoded.directory, name)
+  report.shares_of(decoded, chosen, at_least, line => Stdout.write(line))
+}
+
+fn all_shares(path: Path, at_least: Threshold) {
+  image = io.read(path)
+  decoded = decode(image, path)
+  groups = sharing.Groups(decoded.directory, at_least)
+  previews = groups.starts.map(start => decoded.data[start..].load_le64_padded())
+  print_in_batches(groups.count(), (from, to) => report.twin_lines(groups, from, to))
+  _ = cores.fold_stream(
+    sharing.first_pair,
+    (edit next) => {
+      pairs = groups.pairs(edit next, lines_per_batch)
+      if pairs.is_empty() { none } else { pairs }
+    },
+    :in_order,
+    (),
+    (take pairs) => report.pair_lines(groups, pairs, previews),
+    (edit _, take lines) => Stdout.write(lines),
+  )
 }
 
 fn run(command: Command) {
@@ -121,7 +158,10 @@ fn run(command: Command) {
     :list(file) => list(file.path())
     :extract(file, folder) => extract(file.path(), folder.path())
     :cat(file, name) => cat(file.path(), name)
-    :shares(file, options) => shares(file.path(), options)
+    :shares(file, options) => match options.asset {
+      some(name) => shares_of(file.path(), name, options.at_least)
+      none => all_shares(file.path(), options.at_least)
+    }
   }
 }
 

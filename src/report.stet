@@ -1,52 +1,131 @@
-// The text that the commands print.
+// The text that the commands print. There may be millions of lines, so they're built in place.
 
-import codec
-import ./cartridge { Cartridge, Entry }
-import ./sharing { Span, Threshold }
+import ./cartridge { Cartridge, Directory, Entry }
+import ./sharing { Groups, Pair, Threshold }
 
-// How many of the shared bytes a line shows.
+// How many of the shared bytes a line shows. A *preview* has them in a number, lowest byte first.
 const preview_size = 8
 
-pub fn summary(packed: Cartridge, image_size: Int) -> Text {
-  loose_size = packed.entries.sum(entry => Int(entry.size))
-  "{packed.entries.size.with_noun("asset", "assets")}, {bytes(loose_size)} end to end, "
-    + "{bytes(packed.data.size)} packed, {bytes(image_size)} with the directory"
+pub fn summary(directory: Directory) -> Text {
+  var loose_size = 0
+  for index in 0..directory.count { loose_size += directory.entry(index).size }
+  "{Int(directory.count).with_noun("asset", "assets")}, {bytes(loose_size)} end to end, "
+    + "{bytes(directory.data_size)} packed, {bytes(directory.image_size())} with the directory"
 }
 
-pub fn directory(entries: [Entry], print: fn(Str)) {
-  print("     start       size  name")
-  for entry in entries {
-    print("{column(entry.start)} {column(entry.size)}  {entry.name}")
+pub const directory_heading = "     start       size  name"
+
+// Two columns of ten digits come before a name.
+const name_column = 23
+
+pub fn directory_lines(directory: Directory, from: Int, to: Int) -> List<u8> {
+  var size = 0
+  for index in from..to { size += name_column + directory.entry(index).name.size + 1 }
+
+  var lines = List.filled(size, u8(' ')), at = 0
+  for index in from..to {
+    entry = directory.entry(index)
+    edit line = lines[at..at + name_column + entry.name.size + 1]
+    align_right(entry.start, edit line[..10])
+    align_right(entry.size, edit line[11..21])
+    line[name_column..line.size - 1].copy_from(entry.name)
+    line[line.size - 1] = '\n'
+    at += line.size
+  }
+
+  lines
+}
+
+inline fn align_right(number: u32, edit column: [u8]) {
+  var rest = number
+  for at in reverse 0..column.size {
+    column[at] = '0' + u8(rest % 10)
+    rest /= 10
+    if rest == 0 { return }
   }
 }
 
-pub fn all_shares(packed: Cartridge, at_least: Threshold, print: fn(Str)) {
-  groups = sharing.group_twins(packed.entries, at_least)
-  for twins in groups {
+// Returns a line for each of these groups that has more than one asset.
+pub fn twin_lines(groups: Groups, from: Int, to: Int) -> List<u8> {
+  var lines = List<u8>()
+  for group in from..to {
+    twins = groups.twins(group)
     if twins.size == 1 { continue }
-    print("{twins.map(twin => twin.name).join(" = ")}: identical, {bytes(twins[0].size)}")
+    for i, twin in twins {
+      if i > 0 { lines.extend(" = ") }
+      lines.extend(groups.directory.entry(twin).name)
+    }
+
+    lines.extend(": identical, ")
+    add_bytes(edit lines, groups.first(group).size)
+    lines.push('\n')
   }
 
-  sharing.each_pair(groups, at_least, (a, b, span) => print(share(a, b, span, packed.data)))
+  lines
 }
 
-pub fn shares_of(packed: Cartridge, chosen: Int, at_least: Threshold, print: fn(Str)) {
-  sharing.each_partner(packed.entries, chosen, at_least, (other, span) => {
-    print(share(packed.entries[chosen], other, span, packed.data))
+// What two groups share begins where the later one does, so each group has one preview.
+pub fn pair_lines(groups: Groups, pairs: [Pair], previews: [u64]) -> List<u8> {
+  // The entries lie all over the directory, so they're fetched together, before they're needed.
+  entries = pairs.map(pair => (groups.first(pair.earlier), groups.first(pair.later)))
+  var lines = List<u8>()
+  lines.reserve(entries.sum(((a, b)) => a.name.size + b.name.size + 64))
+  for i, (a, b) in entries {
+    if entries.get(i + 8) is some(ahead) { ahead.1.name.prefetch(0) }
+    add_share(edit lines, a, b, previews[pairs[i].later])
+  }
+
+  lines
+}
+
+pub fn shares_of(packed: Cartridge, chosen: Int, at_least: Threshold, write: fn([u8])) {
+  var line = List<u8>()
+  sharing.each_partner(packed.directory, chosen, at_least, (other, span) => {
+    line.clear()
+    preview = packed.data[span.start..].load_le64_padded()
+    add_share(edit line, packed.directory.entry(chosen), other, preview)
+    write(line)
   })
 }
 
-fn share(a: Entry, b: Entry, span: Span, data: [u8]) -> Text {
-  preview = codec.hex(data[span.start..span.end].first_items(preview_size))
-  more = if span.size() > preview_size { "..." } else { "" }
-  "{part_of(a, span)} = {part_of(b, span)}: {bytes(span.size())}, {preview}{more}"
+const hex_digits = "0123456789abcdef"
+
+fn add_share(edit lines: List<u8>, a: Entry, b: Entry, preview: u64) {
+  span = sharing.shared_span(a, b) else panic("only assets that share bytes are reported")
+  add_part(edit lines, a, span)
+  lines.extend(" = ")
+  add_part(edit lines, b, span)
+  lines.extend(": ")
+  add_bytes(edit lines, span.size())
+  lines.extend(", ")
+
+  var hex = [u8(0); 2 * preview_size]
+  for i, byte in preview.le_bytes() {
+    (hex[2 * i], hex[2 * i + 1]) = (hex_digits[byte >> 4], hex_digits[byte & 15])
+  }
+
+  lines.extend(hex[..2 * min(span.size(), preview_size)])
+  if span.size() > preview_size { lines.extend("...") }
+  lines.push('\n')
 }
 
 // Names a span by its offsets in one asset.
-fn part_of(entry: Entry, span: Span) -> Text {
-  "{entry.name}[{span.start - entry.start}..{span.end - entry.start}]"
+inline fn add_part(edit lines: List<u8>, entry: Entry, span: sharing.Span) {
+  lines.extend(entry.name)
+  lines.push('[')
+  lines.extend_number(span.start - entry.start, 10)
+  lines.extend("..")
+  lines.extend_number(span.end - entry.start, 10)
+  lines.push(']')
+}
+
+inline fn add_bytes(edit lines: List<u8>, count: Int) {
+  if count == 1 or count >= 1000 {
+    lines.extend(bytes(count))
+  } else {
+    lines.extend_number(count, 10)
+    lines.extend(" bytes")
+  }
 }
 
 fn bytes(count: Int) -> Text { count.with_noun("byte", "bytes") }
-
-fn column(number: u32) -> Text { "{number}".pad_start(10) }
