@@ -10,7 +10,8 @@ import system { Stdout }
 import ./asset_folder
 import ./builder
 import ./byte_strings
-import ./cartridge { Cartridge, Directory }
+import ./cartridge { Damaged, Directory }
+import ./cartridge_file { CartridgeFile }
 import ./report
 import ./sharing { Threshold }
 
@@ -60,13 +61,7 @@ fn pack(folder: Path, out: Path) {
 
   image = build(folder)
   io.save(out, image)
-  Console.print(report.summary(decode(image, out).directory))
-}
-
-fn decode(image: [u8], path: Path) -> Cartridge {
-  from image
-
-  cartridge.decode(image) catch e { fail Refusal { message: "{path}: {e}" } }
+  Console.print(report.summary(cartridge.decode(image).directory))
 }
 
 // Lines are made in batches on all cores, while earlier batches are being written.
@@ -85,8 +80,9 @@ inline fn print_in_batches(count: Int, lines_of: concurrent fn(Int, Int) -> List
 }
 
 fn list(path: Path) {
-  image = io.read(path)
-  directory = decode(image, path).directory
+  file = CartridgeFile.open(path)
+  directory = file.directory()
+  _ = file.check_data([])
   Console.print(report.directory_heading)
   print_in_batches(directory.count, (from, to) => report.directory_lines(directory, from, to))
   Console.print(report.summary(directory))
@@ -95,7 +91,7 @@ fn list(path: Path) {
 // The folder appears whole or not at all, and only if its name is free or it's empty.
 fn extract(path: Path, folder: Path) {
   image = io.read(path)
-  decoded = decode(image, path)
+  decoded = cartridge.decode(image)
   options = system.TreeOptions {
     max_total_bytes: Size.largest(),
     max_entries: Size.largest(),
@@ -122,22 +118,21 @@ fn find_asset(directory: Directory, name: Str) -> Int {
 
 fn cat(path: Path, name: Str) {
   image = io.read(path)
-  decoded = decode(image, path)
+  decoded = cartridge.decode(image)
   io.with_stdout(add => add(decoded.contents(find_asset(decoded.directory, name))))
 }
 
 fn shares_of(path: Path, name: Str, at_least: Threshold) {
   image = io.read(path)
-  decoded = decode(image, path)
+  decoded = cartridge.decode(image)
   chosen = find_asset(decoded.directory, name)
   report.shares_of(decoded, chosen, at_least, line => Stdout.write(line))
 }
 
 fn all_shares(path: Path, at_least: Threshold) {
-  image = io.read(path)
-  decoded = decode(image, path)
-  groups = sharing.Groups(decoded.directory, at_least)
-  previews = groups.starts.map(start => decoded.data[start..].load_le64_padded())
+  file = CartridgeFile.open(path)
+  groups = sharing.Groups(file.directory(), at_least)
+  previews = file.check_data(groups.starts)
   print_in_batches(groups.count(), (from, to) => report.twin_lines(groups, from, to))
   _ = cores.fold_stream(
     sharing.first_pair,
@@ -165,11 +160,19 @@ fn run(command: Command) {
   }
 }
 
+fn Command.cartridge(self) -> Path {
+  match self {
+    :pack(_, file) | :list(file) | :extract(file, _) | :cat(file, _) | :shares(file, _) =>
+      file.path()
+  }
+}
+
 fn main() -> u8 {
   options = cli.read<Options>("cartpack") catch e { return cli.report(e) }
   run(options.command) catch e {
     message = match e {
       Refusal(refusal) => refusal.message
+      Damaged(damage) => "{options.command.cartridge()}: {damage}"
       io.Error(failure) => failure.unquoted()
       error.Error(failure) => "{failure.subject}: {failure}"
     }

@@ -131,6 +131,12 @@ test "a damaged cartridge is refused" with scenarios {
       expect run_command(command) == refused("bad: the cartridge is truncated")
     }
 
+    image[image.size - 5] ^= 1
+    write_file("bad", image)
+    for command in readers {
+      expect run_command(command) == refused("bad: the cartridge is damaged: its checksum is wrong")
+    }
+
     image.store_le32(16, 12)
     write_file("bad", image)
     for command in readers {

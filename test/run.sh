@@ -29,6 +29,12 @@ diff -r empty nothing
 expect_refusal exists extract cart game
 expect_refusal exists extract cart cart
 
+# A cartridge may come through a pipe.
+for command in list shares; do
+  "$PROGRAM" $command cart > expected
+  cat cart | "$PROGRAM" $command /dev/stdin | cmp - expected
+done
+
 head -c 40 cart > short
 expect_refusal truncated list short
 
