@@ -3,7 +3,6 @@
 import cli
 import cores
 import error
-import file_trees
 import io
 import printf
 import system { Stdout }
@@ -12,6 +11,7 @@ import ./builder
 import ./byte_strings
 import ./cartridge { Damaged, Directory }
 import ./cartridge_file { CartridgeFile }
+import ./extraction
 import ./report
 import ./sharing { Threshold }
 
@@ -88,24 +88,9 @@ fn list(path: Path) {
   Console.print(report.summary(directory))
 }
 
-// The folder appears whole or not at all, and only if its name is free or it's empty.
 fn extract(path: Path, folder: Path) {
   image = io.read(path)
-  decoded = cartridge.decode(image)
-  options = system.TreeOptions {
-    max_total_bytes: Size.largest(),
-    max_entries: Size.largest(),
-    max_name_bytes: Size.largest(),
-    max_depth: Size.largest(),
-    mode: 0o666,
-    allow_empty_target: true,
-  }
-
-  file_trees.save_tree_with(folder, options, (edit tree) => {
-    for i in 0..decoded.directory.count {
-      tree.add_file(decoded.directory.entry(i).name.utf8_lossy(), add => add(decoded.contents(i)))
-    }
-  })
+  extraction.extract(cartridge.decode(image), folder)
 }
 
 fn find_asset(directory: Directory, name: Str) -> Int {

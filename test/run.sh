@@ -58,3 +58,23 @@ mkdir wide
 truncate -s 17M wide/blank
 printf x > wide/small
 "$PROGRAM" pack wide cart | grep -F '17,825,793 bytes packed'
+
+# This has enough files to be extracted on all cores.
+mkdir -p many/a/b blank_folder
+for i in $(seq 100); do
+  for name in "many/$i" "many/a/$i" "many/a/b/$i"; do echo "$name" > "$name"; done
+done
+: > many/a/.hidden
+: > many/a/empty
+"$PROGRAM" pack many cart
+for target in many_copy blank_folder/ "$(printf '%0250d' 1)"; do
+  "$PROGRAM" extract cart "$target"
+  diff -r many "$target"
+done
+[ "$(stat -c %a many_copy/a/1)" = "$(stat -c %a many/a/1)" ]
+expect_refusal exists extract cart many
+: > many/a/.partial-tree-of-x
+"$PROGRAM" pack many cart
+expect_refusal .partial-tree-of-x extract cart refused
+[ ! -e refused ]
+[ ! -e .partial-tree-of-refused ]

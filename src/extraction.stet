@@ -1,0 +1,150 @@
+// Writes every asset into a new folder, which appears whole or not at all, and only if its name is
+// free or it's empty.
+//
+// The library's tree writer sees to that. It builds the tree in a private folder, syncs it, and
+// renames it into place. But it adds one file at a time, and the disk is idle until the end. So for
+// a large cartridge it adds only the folders. All the cores then fill them, while another thread
+// keeps the disk busy.
+
+import cores
+import file_details
+import file_trees { TreeWriter }
+import io
+import system { Disk }
+import tasks
+import unix { FileControl }
+import ./asset_folder { split_path, with_subfolder }
+import ./cartridge { Cartridge }
+
+// With fewer files than this, threads would gain nothing.
+const min_parallel_files = 256
+
+const options = system.TreeOptions {
+  max_total_bytes: Size.largest(),
+  max_entries: Size.largest(),
+  max_name_bytes: Size.largest(),
+  max_depth: Size.largest(),
+  mode: 0o666,
+  allow_empty_target: true,
+}
+
+pub fn extract(packed: Cartridge, to: Path) {
+  if packed.directory.count < min_parallel_files { return extract_in_order(packed, to) }
+
+  // A failure leaves nothing behind. If it happens again, the tree writer says which asset it was.
+  extract_in_parallel(packed, to) catch _ { extract_in_order(packed, to) }
+}
+
+fn extract_in_order(packed: Cartridge, to: Path) {
+  file_trees.save_tree_with(to, options, (edit tree) => {
+    for index in 0..packed.directory.count { add_asset(edit tree, packed, index) }
+  })
+}
+
+fn add_asset(edit tree: TreeWriter, packed: Cartridge, index: Int) {
+  tree.add_file(name_of(packed, index), add => add(packed.contents(index)))
+}
+
+inline fn name_of(packed: Cartridge, index: Int) -> Str {
+  packed.directory.entry(index).name.utf8() else panic("the decoder checks names")
+}
+
+// The assets at `from..to` in the directory, which are all in one folder.
+data Job { from: Int, to: Int }
+
+// Anything that stops the parallel way.
+data Unusual {}
+
+fn extract_in_parallel(packed: Cartridge, to: Path) {
+  workers = min(cores.count(), 255)
+  (jobs, hidden) = plan(packed, Int(packed.directory.count).ceil_div(2 * workers))
+  file_trees.save_tree_with(to, options, (edit tree) => {
+    top = open_unfinished_tree(to)
+    for job in jobs { tree.add_folder(split_path(name_of(packed, job.from)).0) }
+    for index in hidden { add_asset(edit tree, packed, index) }
+
+    // The largest go first, so that the cores finish together.
+    with Jobs = JobQueue.new(jobs.sorted_by(job => job.to - job.from)) {
+      cores.each(workers + 1, core => {
+        if core == workers { return keep_syncing(top) }
+        while Jobs.next() is some(job) {
+          write_files(packed, job, top)
+          Jobs.finish()
+        }
+      })
+    }
+  })
+}
+
+// Creating a file locks its folder, so a folder is one job unless it has more than `max_files`.
+// Also returns the hidden files, which are left to the tree writer, as it keeps some such names for
+// itself.
+fn plan(packed: Cartridge, max_files: Int) -> (List<Job>, List<Int>) {
+  var jobs = List<Job>(), hidden = List<Int>(), last_folder = "".bytes
+  for index in 0..packed.directory.count {
+    path = packed.directory.entry(index).name
+    name_start = (path.find_last('/') else -1) + 1
+    if path[name_start] == '.' {
+      hidden.push(index)
+    } else if edit jobs.last() is some(job)
+        and job.to == index
+        and job.to - job.from < max_files
+        and path[..name_start] == last_folder {
+      job.to += 1
+    } else {
+      jobs.push(Job { from: index, to: index + 1 })
+      last_folder = path[..name_start]
+    }
+  }
+
+  (jobs, hidden)
+}
+
+// Opens the top of the tree that `save_tree_with` has just begun. As its documentation says, that's
+// a subfolder of one beside the target, which only this user may open and which the save has
+// locked.
+fn open_unfinished_tree(to: Path) -> io.Folder {
+  file_details.with_parent(to, (parent, name) => {
+    stage = parent.subfolder(".partial-tree-of-{name}")
+    [only] = stage.list().filter(entry => entry.stat.kind is :folder) else fail Unusual {}
+    if not stage.list_names(only.name).is_empty() { fail Unusual {} }
+    stage.subfolder(only.name)
+  })
+}
+
+type JobQueue { waiting: List<Job>, unfinished: Int }
+
+fn JobQueue.new(take jobs: List<Job>) -> JobQueue {
+  JobQueue { unfinished: jobs.size, waiting: jobs }
+}
+
+fn JobQueue.next(edit self) -> Job? { @waiting.pop() }
+
+fn JobQueue.finish(edit self) { @unfinished -= 1 }
+
+fn JobQueue.is_finished(self) -> Bool { @unfinished == 0 }
+
+locked port Jobs = JobQueue { next, finish, is_finished }
+
+fn write_files(packed: Cartridge, job: Job, top: io.Folder) {
+  with_subfolder(top, split_path(name_of(packed, job.from)).0, folder => {
+    for index in job.from..job.to {
+      name = split_path(name_of(packed, index)).1
+      :ok(file) = Disk.open(folder.handle.below(name), :create_new, :mode(options.mode))
+        else fail Unusual {}
+      :done = Disk.write_at(file, 0, packed.contents(index)) else fail Unusual {}
+      :done = Disk.close(file) else fail Unusual {}
+    }
+  })
+}
+
+// This only leaves less to do for the tree writer's own sync, which is what makes the tree durable.
+fn keep_syncing(top: io.Folder) {
+  while tasks.sleep(5ms) is :woke and not Jobs.is_finished() {
+    match FileControl.sync_filesystem(top.handle) {
+      :done => {}
+      :failed(:invalid | :busy) => return
+      else => fail Unusual {}
+    }
+  }
+}
