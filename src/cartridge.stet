@@ -14,7 +14,7 @@ import crc
 const magic = "OCP1"
 pub const header_size = 16
 const entry_size = 12
-const checksum_size = 4
+pub const checksum_size = 4
 pub const max_size = 0xffff_ffff
 
 // Where an asset lies in the packed data. Its name is UTF-8.
@@ -100,7 +100,7 @@ pub fn is_valid_name(name: Str) -> Bool {
 
 // Whether the text is printable ASCII in which no slash comes before a slash or a dot. Then a name
 // that's cut from it can only be invalid at its ends.
-simd fn is_plain(text: [u8]) -> Bool {
+pub simd fn is_plain(text: [u8]) -> Bool {
   last = text.last() else return true
   var odd = u8(not (' ' <= last <= '~'))
   for i in 1..text.size {
@@ -111,38 +111,42 @@ simd fn is_plain(text: [u8]) -> Bool {
   odd == 0
 }
 
-inline fn has_plain_ends(name: [u8]) -> Bool {
-  name.size > 0 and name[0] != '/' and name[0] != '.' and name[name.size - 1] != '/'
+// Like `is_valid_name`, for a name that's cut from a text which is known to be plain or not.
+pub inline fn is_valid_cut(name: [u8], is_from_plain: Bool) -> Bool {
+  has_plain_ends =
+    name.size > 0 and name[0] != '/' and name[0] != '.' and name[name.size - 1] != '/'
+  (is_from_plain and has_plain_ends) or (name.utf8() is some(text) and is_valid_name(text))
 }
 
-// Writes the entries as they are. `decode` accepts the result if they lie in the data, and their
-// names are valid and in rising order.
-pub fn encode(entries: [Entry], data: [u8]) -> List<u8> fails TooLarge {
-  count = u32.of(entries.size) else fail TooLarge {}
-  var directory = List<u8>(), names = List<u8>()
-  for entry in entries {
-    names.extend(entry.name)
-    directory.put_le32(entry.start)
-    directory.put_le32(entry.size)
-    directory.put_le32(u32.of(names.size) else fail TooLarge {})
-  }
+// One entry of the directory, as it's stored.
+pub data Row { start: u32, size: u32, name_end: u32 }
 
-  size = header_size + directory.size + names.size + data.size + checksum_size
+// Returns a cartridge's *head*, which is all that comes before the data. It writes the rows as they
+// are. `decode_head` accepts them if they lie in the data, and their names are valid and rising.
+pub fn encode_head(count: Size, row_at: fn(Int) -> Row, names: [u8], data_size: Size) -> List<u8>
+    fails TooLarge {
+  size = header_size + count * entry_size + names.size + data_size + checksum_size
   if size > max_size { fail TooLarge {} }
 
-  var image = copy magic.bytes
-  image.put_le32(u32(size))
-  image.put_le32(count)
-  image.put_le32(u32(names.size))
-  image.extend(directory)
-  image.extend(names)
-  image.extend(data)
-  image.put_le32(crc.crc32(0, image))
-  image
+  var head = List<u8>()
+  head.reserve_exact(size - data_size - checksum_size)
+  head.extend(magic)
+  head.put_le32(u32(size))
+  head.put_le32(u32(count))
+  head.put_le32(u32(names.size))
+  for index in 0..count {
+    row = row_at(index)
+    head.put_le32(row.start)
+    head.put_le32(row.size)
+    head.put_le32(row.name_end)
+  }
+
+  head.extend(names)
+  head
 }
 
 // Checks the header, given the first bytes of a cartridge and its whole size. Returns the size of
-// its *head*, which is all that comes before the data.
+// its head.
 pub fn head_size(first_bytes: [u8], image_size: Size) -> Size fails Damaged {
   claim if succeeds {
     first_bytes.size >= 16
@@ -192,9 +196,7 @@ pub fn decode_head(head: [u8], image_size: Size) -> Directory fails Damaged {
     at = Int(index) * entry_size
     name_end = rows.load_le32(at + 8)
     name = names.slice(name_start, name_end) else fail :bad_name(index)
-    is_valid =
-      (are_plain and has_plain_ends(name)) or (name.utf8() is some(text) and is_valid_name(text))
-    if not is_valid or not previous.less(name) { fail :bad_name(index) }
+    if not is_valid_cut(name, are_plain) or not previous.less(name) { fail :bad_name(index) }
     if Int(rows.load_le32(at)) + rows.load_le32(at + 4) > data_size { fail :points_outside(index) }
     (previous, name_start) = (name, name_end)
   }

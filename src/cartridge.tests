@@ -1,4 +1,5 @@
 import crc
+import ./samples { encode }
 
 fn Cartridge.entries(self) -> List<Entry> {
   List.filled_by(@directory.count, i => @directory.entry(i))

@@ -1,4 +1,5 @@
 import ./cartridge { Entry }
+import ./samples
 
 fn in_memory(image: [u8]) -> CartridgeFile {
   head = copy image[..cartridge.head_size(image, image.size)]
@@ -8,7 +9,7 @@ fn in_memory(image: [u8]) -> CartridgeFile {
 test "data that's checked in parts has its previews, and no flipped bit is missed" {
   data = List.filled_by(each(0, 1, 47, 48, 100), i => u8(i + 1))
   read_size = each(1, 3, bytes_per_read)
-  var image = cartridge.encode([Entry { name: "a", start: 0, size: 0 }], data)
+  var image = samples.encode([Entry { name: "a", start: 0, size: 0 }], data)
   starts = List.filled_by(2 * data.size, i => u32(i / 2))
   previews = in_memory(image).check_data(starts, read_size)
   for i, start in starts {

@@ -4,6 +4,7 @@ import server/scenarios {
   CommandResult, check_all_or_nothing, check_concurrent, read_file, run_command,
 }
 import ./cartridge { Entry }
+import ./samples
 
 fn parallel_main() -> u8 {
   [from, to] = Env.args() else return 2
@@ -20,7 +21,7 @@ fn parallel_main() -> u8 {
 // Runs commands on a machine whose file `cart` has these names. Each asset is one letter.
 fn with_cartridge(names: [Str], scene: fn()) {
   entries = List.filled_by(names.size, i => Entry { name: names[i].bytes, start: u32(i), size: 1 })
-  image = cartridge.encode(entries, "abcdefgh")
+  image = samples.encode(entries, "abcdefgh")
   scenarios.run(parallel_main, autostart: false, files: [("cart", image[..])], scene)
 }
 

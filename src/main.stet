@@ -38,30 +38,21 @@ type Refusal { message: Text }
 
 const too_large = "the assets and their cartridge each have to be under 4 GiB"
 
-fn build(folder: Path) -> List<u8> {
-  builder.build(asset_folder.read(folder)) catch e {
-    message = match e {
-      asset_folder.NotPlain(odd) => "{odd.path}: it isn't a plain file or a folder"
-      builder.BadName(bad) => {
-        name = printf.replace_control_chars(bad.name)
-        "{name}: a name has to be UTF-8, with no control characters"
-      }
-      byte_strings.TooLarge(_) | cartridge.TooLarge(_) => too_large
-      io.Error(failure) => failure.unquoted()
-    }
-
-    fail Refusal { message }
-  }
-}
-
 fn pack(folder: Path, out: Path) {
   if io.is_within(out, folder) {
     fail Refusal { message: "{out}: the cartridge can't be inside the folder that's being packed" }
   }
 
-  image = build(folder)
-  io.save(out, image)
-  Console.print(report.summary(cartridge.decode(image).directory))
+  assets = asset_folder.read(folder)
+  image = builder.build(assets)
+  io.save_with(out, add => image.write(add)) catch io.Error { reason: :invalid, .. } {
+    // A device can only be saved to whole.
+    var whole = List<u8>()
+    image.write(part => whole.extend(part))
+    io.save(out, whole)
+  }
+
+  Console.print(report.summary(image.directory()))
 }
 
 // Lines are made in batches on all cores, while earlier batches are being written.
@@ -157,6 +148,12 @@ fn main() -> u8 {
   run(options.command) catch e {
     message = match e {
       Refusal(refusal) => refusal.message
+      asset_folder.NotPlain(odd) => "{odd.path}: it isn't a plain file or a folder"
+      builder.BadName(bad) => {
+        name = printf.replace_control_chars(bad.name)
+        "{name}: a name has to be UTF-8, with no control characters"
+      }
+      byte_strings.TooLarge(_) | cartridge.TooLarge(_) => too_large
       Damaged(damage) => "{options.command.cartridge()}: {damage}"
       io.Error(failure) => failure.unquoted()
       error.Error(failure) => "{failure.subject}: {failure}"

@@ -5,20 +5,19 @@ import ./index { Index, Inside }
 import ./joins { Chains, Join }
 import ./lookup { Budget, OverBudget }
 import ./overlaps
+import ./packed_data { PackedData }
 import ./sieve
 import ./strings { Strings }
 
 pub data Packing {
-  data: List<u8>,
-  starts: List<Int>,  // Where each asset begins in the data.
+  data: PackedData,
+  starts: List<u32>,  // Where each asset begins in the data.
 }
 
 pub fn pack(assets: ByteStrings) -> Packing {
-  tested claim result.data.size <= assets.bytes.size
+  tested claim result.data.size() <= assets.bytes.size
   tested claim result.starts.size == assets.count()
-  tested claim every i in 0..assets.count() {
-    result.data[result.starts[i]..].starts_with(assets.at(i))
-  }
+  tested claim every i in 0..assets.count() { result.data.has_at(result.starts[i], assets.at(i)) }
 
   strings = Strings(assets)
   max_cost = max(assets.bytes.size * budget_per_byte, min_budget)
@@ -50,12 +49,17 @@ fn arrange_by_index(strings: Strings) -> Arrangement {
 }
 
 fn lay_out(strings: Strings, arrangement: Arrangement) -> Packing {
-  var data = List<u8>(), starts = List.filled(strings.count(), 0)
+  from strings
+
+  assets = strings.assets
+  var data = PackedData(assets.bytes, strings.count())
+  var starts = List.filled(strings.count(), u32(0))
   for first in arrangement.chains.firsts {
     var step: Join? = Join { next: first, overlap: 0 }
     while step is some(join) {
-      starts[join.next] = data.size - join.overlap
-      data.extend(strings.at(join.next)[join.overlap..])
+      extent = strings.extents[join.next]
+      starts[join.next] = data.size() - join.overlap
+      data.add(extent.start + join.overlap, extent.size - join.overlap)
       step = arrangement.chains.joins[join.next]
     }
   }
@@ -69,11 +73,10 @@ fn lay_out(strings: Strings, arrangement: Arrangement) -> Packing {
   guests.sort_by_int(((guest, _)) => -Int(strings.extents[guest].size))
   for (guest, place) in guests { starts[guest] = starts[place.host] + place.offset }
 
-  assets = strings.assets
   Packing {
     data,
     starts: List.filled_by(assets.count(), asset => {
-      if assets.at(asset).is_empty() { 0 } else { starts[strings.string_of[asset]] }
+      if assets.at(asset).is_empty() { u32(0) } else { starts[strings.string_of[asset]] }
     }),
   }
 }

@@ -47,17 +47,23 @@ fn plain_pack(assets: [List<u8>]) -> List<u8> {
 }
 
 fn expect_plain_packing(assets: [List<u8>]) {
-  packing = pack(ByteStrings.of(assets.map(asset => asset[..])))
-  expect packing.data == plain_pack(assets)
-  expect packing.data.size <= assets.sum(asset => asset.size)
+  all = samples.byte_strings_of(assets)
+  packing = pack(all)
+  data = packing.data.bytes(0, packing.data.size())
+  expect data == plain_pack(assets)
+  expect data.size <= assets.sum(asset => asset.size)
   for i, asset in assets {
-    expect packing.data[packing.starts[i]..packing.starts[i] + asset.size] == asset
+    expect data[packing.starts[i]..packing.starts[i] + asset.size] == asset
   }
 }
 
-fn packed(words: [Str]) -> Text {
-  pack(ByteStrings.of(words.map(word => word.bytes))).data.utf8_lossy()
+fn packed_bytes(assets: [[u8]]) -> List<u8> {
+  all = ByteStrings.of(assets)
+  data = pack(all).data
+  data.bytes(0, data.size())
 }
+
+fn packed(words: [Str]) -> Text { packed_bytes(words.map(word => word.bytes)).utf8_lossy() }
 
 test "examples worked by hand" {
   expect packed([]) == "" and packed(["", ""]) == ""
@@ -108,7 +114,7 @@ test "matches the plain version on many cuts from one source" {
 test "the order of the assets doesn't change the data" (words: List<List<Bit>>) {
   assets = words.map(word => word.map(bit => u8(bit)))
   slices = assets.map(asset => asset[..])
-  expect pack(ByteStrings.of(slices)).data == pack(ByteStrings.of(slices.reversed())).data
+  expect packed_bytes(slices) == packed_bytes(slices.reversed())
 }
 
 fn expect_same_arrangement(assets: [List<u8>]) {

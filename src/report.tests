@@ -1,4 +1,5 @@
 import codec
+import ./samples
 
 // These are the lines as they're most plainly written.
 fn plain_directory_line(entry: Entry) -> Text {
@@ -20,7 +21,7 @@ test "lines are as they're plainly written" {
   a = Entry { name: "a/é", start: each(0, 9), size: 1500 }
   b = Entry { name: "b", start: each(0, 10, 100), size: each(10, 16, 17, 18, 999, 1000, 1900) }
   tail = Entry { name: "c", start: 1499, size: each(1, 8, 9) }
-  image = cartridge.encode([a, b, tail], data)
+  image = samples.encode([a, b, tail], data)
   packed = cartridge.decode(image)
   expect directory_lines(packed.directory, 0, 3).utf8_lossy()
     == [a, b, tail].map(entry => plain_directory_line(entry)).join("")

@@ -1,6 +1,8 @@
-// Made-up assets for the tests of the packer's parts.
+// Made-up assets and cartridges, for the tests of several modules.
+import crc
 import random
 import ./byte_strings { ByteStrings }
+import ./cartridge { Entry }
 
 pub fn byte_strings_of(assets: [List<u8>]) -> ByteStrings {
   ByteStrings.of(assets.map(asset => asset[..]))
@@ -25,4 +27,20 @@ pub fn cuts(seed: Int, count: Int) -> List<List<u8>> {
     if size > 0 and rng.below(4) == 0 { asset[rng.below(size)] = u8(rng.below(256)) }
     asset
   })
+}
+
+// The plain way to write a cartridge. It writes the entries as they are, even if they're wrong.
+pub fn encode(entries: [Entry], data: [u8]) -> List<u8> {
+  var directory = List<u8>(), names = List<u8>()
+  for entry in entries {
+    names.extend(entry.name)
+    for number in [entry.start, entry.size, u32(names.size)] { directory.put_le32(number) }
+  }
+
+  var image = copy "OCP1".bytes
+  size = 16 + directory.size + names.size + data.size + 4
+  for number in [size, entries.size, names.size] { image.put_le32(u32(number)) }
+  image.extend(concat([directory, names, data]))
+  image.put_le32(crc.crc32(0, image))
+  image
 }

@@ -1,3 +1,5 @@
+import ./samples
+
 // With so few places, random assets often touch, nest or coincide.
 type Small = Int where 0 <= it <= 6
 type SmallThreshold = Int where 1 <= it <= 3
@@ -23,7 +25,7 @@ test "every pair that shares enough is found once, and no other" (
     size: u32(slices[i].1),
   })
 
-  image = cartridge.encode(entries, [0; 12])
+  image = samples.encode(entries, [0; 12])
   directory = cartridge.decode(image).directory
   var expected = List<(Text, Text, Int)>(), partners = List<(Text, Text, Int)>()
   for i, a in entries {
