@@ -1,6 +1,7 @@
 // Finds the strings that agree with a stretch of text, by a hash of its first bytes and then a
 // binary search. The hash only narrows the search, so a collision costs time and changes no answer.
 
+import parallel
 import ./strings { Extent, Strings }
 
 // A *window* is a stretch of 1, 2, 4 or more bytes, and its *level* is that power of two.
@@ -27,7 +28,13 @@ fn powers_of(base: u32) -> List<u32> {
   all
 }
 
-pub simd fn hash_of(window: [u8]) -> u32 {
+pub inline fn hash_of(window: [u8]) -> u32 {
+  if window.size < 16 { sum_of_products(window) } else { hash_by_vectors(window) }
+}
+
+simd fn hash_by_vectors(window: [u8]) -> u32 { sum_of_products(window) }
+
+inline fn sum_of_products(window: [u8]) -> u32 {
   factors = powers[..window.size]
   var hash = u32(0)
   for i, byte in window { hash = hash +% u32(byte) *% factors[i] }
@@ -55,7 +62,14 @@ type Slot { hash: u32 = 0, first: u32 = 0, end: u32 = 0 }
 
 // A hash that finds so many slots taken isn't stored, and is searched for among all the members.
 const max_probes = 32
-const prefetch_distance = 8
+
+// Strings lie all over the text, so a loop asks for the one that it'll need this many passes later.
+pub const prefetch_distance = 12
+
+pub inline fn prefetch_window(text: [u8], start: Int, width: Int) {
+  for at in start..start + width by 64 { text.prefetch(at) }
+  text.prefetch(start + width - 1)
+}
 
 pub type Lookup { text: [u8], pub readonly members: List<Member>, slots: List<Slot> }
 
@@ -74,9 +88,9 @@ pub fn Lookup.new(strings: Strings, level: Level, is_wanted: fn(Int) -> Bool) ->
   }
 
   text = strings.assets.bytes[..]
-  hashes = List.filled_by(firsts.size, i => {
+  hashes = parallel.filled_by(firsts.size, i => {
     if firsts.get(i + prefetch_distance) is some(ahead) {
-      text.prefetch(members[ahead].extent.start)
+      prefetch_window(text, members[ahead].extent.start, width)
     }
 
     hash_of(members[firsts[i]].extent.of(text)[..width])

@@ -6,7 +6,9 @@
 
 import parallel
 import ./joins { Chains, Joiner }
-import ./lookup { Budget, Level, Lookup, OverBudget, hash_of, level_count, width_of }
+import ./lookup {
+  Budget, Level, Lookup, OverBudget, hash_of, level_count, prefetch_distance, width_of,
+}
 import ./strings { Strings }
 
 // The string ends with `size` bytes that the strings in `from..end` begin with.
@@ -77,14 +79,24 @@ fn Search.renew(self, edit offers: [Offer], edit budget: Budget) fails OverBudge
   bounds = List.filled_by(parts + 1, part => part * offers.size / parts)
   costs = parallel.map_parts(edit offers, bounds, (_, edit part) => {
     var own = copy share
-    for edit offer in part {
-      offer = @next_offer(offer, edit own) else Offer { ..offer, size: 0 }
+    for i in 0..part.size {
+      if part.get(i + prefetch_distance) is some(ahead) { @prefetch(ahead) }
+      part[i] = @next_offer(part[i], edit own) else Offer { ..part[i], size: 0 }
     }
 
     share.left - own.left
   })
 
   budget.spend(cost_of_round + costs.sum())
+}
+
+inline fn Search.prefetch(self, lost: Offer) {
+  extent = @strings.extents[lost.string]
+  end = Int(extent.start) + extent.size
+  @marks.prefetch((end - lost.size) >> 6)
+  if @level < 6 {
+    lookup.prefetch_window(@strings.assets.bytes, end - lost.size, lost.size)
+  }
 }
 
 inline fn Search.next_offer(self, lost: Offer, edit budget: Budget) -> Offer? {

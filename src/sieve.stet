@@ -12,7 +12,8 @@ import cpu/simd
 import cpu/simd512
 import ./index { Inside }
 import ./lookup {
-  Budget, Level, Lookup, hash_of, level_count, level_of, max_width, powers, width_of,
+  Budget, Level, Lookup, hash_of, level_count, level_of, max_width, powers, prefetch_distance,
+  prefetch_window, width_of,
 }
 import ./strings { Strings }
 
@@ -36,11 +37,7 @@ const first_selective_level = 2
 const begins_string = 1
 const begins_guest = 2
 
-type Filter {
-  cells: List<u32>,
-  guests: Lookup,
-  leading_runs: List<Int>,  // The sizes of the runs of one byte that guests begin with, in order.
-} where cells.size.is_power_of_two()
+type Filter { cells: List<u32>, guests: Lookup, runs: Runs } where cells.size.is_power_of_two()
 
 inline fn word_of(hash: u32, words: Size) -> u32 {
   require words.is_power_of_two()
@@ -65,20 +62,51 @@ fn Filter.new(strings: Strings, level: Level) -> Filter {
   var cells = List.filled(1 << u32(windows.size).bit_width(), u32(0))
   text = strings.assets.bytes[..]
   for i, (start, flags) in windows {
-    if windows.get(i + 8) is some(ahead) { text.prefetch(ahead.0) }
+    if windows.get(i + prefetch_distance) is some(ahead) { prefetch_window(text, ahead.0, width) }
     hash = hash_of(text[start..][..width])
     cells[word_of(hash, cells.size)] |= flags << shift_of(hash)
   }
 
-  var leading_runs = guests.members.map(guest => run_size(guest.extent.of(text)))
-  leading_runs.retain(size => size >= width)
-  leading_runs.sort()
-  leading_runs.dedup()
-  Filter { cells, guests, leading_runs }
+  var runs = Runs {}
+  for i, guest in guests.members {
+    if guests.members.get(i + prefetch_distance) is some(ahead) {
+      text.prefetch(ahead.extent.start)
+    }
+
+    runs.add(guest.extent.of(text), width)
+  }
+
+  Filter { cells, guests, runs }
 }
 
 // Returns how many times the first byte comes in a row.
 inline fn run_size(bytes: [u8]) -> Int { 1 + bytes[1..].common_prefix(bytes).size }
+
+// The guests whose first windows are a run of one byte, as in a blank stretch. Every window of such
+// a run in the text is a hit, but a guest can only begin where its own run ends with that one.
+type Runs {
+  // For a hash of the run's byte and the next, a bit for minus each run's size, modulo 64.
+  starts: [u64; 512] = [0; 512],
+  is_whole_guest: [Bool; 256] = [false; 256],
+}
+
+inline fn pair_hash(byte: u8, next: u8) -> Int { (Int(byte) * 197 + next) & 511 }
+
+inline fn Runs.add(edit self, guest: [u8], width: Int) {
+  run = run_size(guest)
+  if run == guest.size {
+    @is_whole_guest[guest[0]] = true
+  } else if run >= width {
+    @starts[pair_hash(guest[0], guest[run])] |= u64(1) << ((-run) & 63)
+  }
+}
+
+// Returns a bit for each place, modulo 64, where a guest may begin in a run that `rest` begins
+// with. That's apart from a guest that's nothing but a run.
+inline fn Runs.places(self, rest: [u8], place: Int, run: Int) -> u64 {
+  next = rest.get(run) else return 0
+  @starts[pair_hash(rest[0], next)].rotate_left((place + run) & 63)
+}
 
 // A guest, and a place where it was found.
 type Sighting { guest: u32, place: Inside }
@@ -170,13 +198,13 @@ fn Sifter.sift_block(edit self, start: Int, edit marks: [u64]) {
   }
 }
 
-// Clears whichever of the bits in `from..to` there are.
-inline fn clear_bits(edit words: [u64], from: Int, to: Int) {
+// Clears whichever of the bits in `from..to` there are, except those that each word should keep.
+inline fn clear_bits(edit words: [u64], from: Int, to: Int, keep: u64 = 0) {
   var at = max(from, 0)
   end = min(to, 64 * words.size)
   while at < end {
     count = min(end - at, 64 - (at & 63))
-    words[at >> 6] &= ~((~u64(0) >> (64 - count)) << (at & 63))
+    words[at >> 6] &= keep | ~((~u64(0) >> (64 - count)) << (at & 63))
     at += count
   }
 }
@@ -257,33 +285,32 @@ fn Sifter.find_guests(edit self, start: Int, words: Int, level: Level, first_ass
   assets = @strings.assets
   filter = @filters[level]
   width = width_of(level)
-  var asset = first_asset
+  var asset = first_asset, run_end = 0
   for word in 0..words {
     while @hits[word] != 0 {
       place = 64 * word + @hits[word].trailing_zeros()
       @hits[word] = masks.clear_first_set_bit(@hits[word])
-      range = filter.guests.candidates(@hashes[place])
-      if range.0 == range.1 { continue }
-
       while assets.ends[asset] <= start + place { asset += 1 }
       rest = assets.bytes[start + place..assets.ends[asset]]
-      if filter.guests.find(range, rest, edit @budget) is some(at)
-          and filter.guests.members[at].extent.size <= rest.size {
-        offset = u32(start + place - assets.start(asset))
-        @record(filter.guests.members[at].string, Inside {
-          host: @strings.string_of[asset],
-          offset,
-        })
+      if place >= run_end and rest[0] == rest[width - 1] {
+        run = run_size(rest)
+        @budget.spend(run / 16)
+        if run >= width {
+          run_end = place + run - width + 1
+          places = filter.runs.places(rest, place, run)
+          clear_bits(edit @hits, place, run_end, keep: places)
+          if (places >> (place & 63)) & 1 == 0 and not filter.runs.is_whole_guest[rest[0]] {
+            continue
+          }
+        }
       }
 
-      // Every window of a blank stretch is a hit. But further on in it, a guest can only begin
-      // where as much of the run is left as the guest begins with.
-      if filter.leading_runs.is_empty() or rest[0] != rest[width - 1] { continue }
-      run = run_size(rest)
-      @budget.spend(run / 16)
-      shorter = filter.leading_runs.partition_point(size => size < run)
-      left = if shorter == 0 { width - 1 } else { filter.leading_runs[shorter - 1] }
-      clear_bits(edit @hits, place, place + run - left)
+      range = filter.guests.candidates(@hashes[place])
+      at = filter.guests.find(range, rest, edit @budget) else continue
+      guest = filter.guests.members[at]
+      if guest.extent.size > rest.size { continue }
+      offset = u32(start + place - assets.start(asset))
+      @record(guest.string, Inside { host: @strings.string_of[asset], offset })
     }
   }
 }
