@@ -8,6 +8,7 @@ import cores
 import io
 import unix { FileInfo }
 import ./byte_strings { ByteStrings, TooLarge, max_total_size }
+import ./sorting
 
 // The names are paths below the folder, in rising order.
 pub data Assets { names: ByteStrings, contents: ByteStrings }
@@ -22,7 +23,7 @@ type Limits { batch: Int, total: Int }
 const before_survey = Limits { batch: 16 << 20, total: 256 << 20 }
 const after_survey = Limits { batch: max_total_size, total: max_total_size }
 
-const files_per_batch = 256
+const files_per_batch = 128
 
 pub fn read(path: Path) -> Assets {
   folder = io.Folder.open_to_read(path)
@@ -42,33 +43,40 @@ fn survey(folder: io.Folder) -> ByteStrings {
   ByteStrings.of(entries.map(entry => entry.name.bytes).sorted())
 }
 
-// The paths of what's directly in one folder, in rising order. A subfolder's ends with a slash, so
+// The names of what's directly in one folder, and their order. A subfolder's ends with a slash, so
 // that it sorts where its files belong.
-type Listing { paths: ByteStrings, subfolders: List<Int> }
+type Listing { names: ByteStrings, order: List<u32> }
 
 // Returns the names of the files, if the folders' own listings say that all of them are plain.
 fn list_quickly(top: io.Folder) -> ByteStrings {
-  var listings = Map<Text, Listing>(), level: List<Text> = [""]
+  var listings = Map<Text, Listing>(), level: List<Text> = [""], count = 0, size = 0
   while not level.is_empty() {
-    found = cores.map(level, prefix => {
-      with_subfolder(top, prefix.trim_suffix("/"), folder => list_folder(folder, prefix))
-    })
+    found =
+      cores.map(level, prefix => { with_subfolder(top, prefix.trim_suffix("/"), list_folder) })
 
     var below = List<Text>()
     for i, listing in take found {
-      for at in listing.subfolders { below.push(listing.paths.text_at(at)) }
+      for at in 0..listing.names.count() {
+        if listing.names.at(at).ends_with("/") {
+          below.push("{level[i]}{listing.names.text_at(at)}")
+        }
+      }
+
+      count += listing.names.count()
+      size += listing.names.count() * level[i].size + listing.names.bytes.size
       listings[level[i]] = listing
     }
 
     level = below
   }
 
-  var names = ByteStrings()
+  if size > max_total_size { fail TooLarge {} }
+  var names = ByteStrings.with_room(count, size)
   add_files(edit names, listings, "")
   names
 }
 
-fn list_folder(folder: io.Folder, prefix: Str) -> Listing {
+fn list_folder(folder: io.Folder) -> Listing {
   var names = ByteStrings()
   loop {
     :ok(entries) =
@@ -85,27 +93,19 @@ fn list_folder(folder: io.Folder, prefix: Str) -> Listing {
     }
   }
 
-  var sorted = names.slices(), listing = Listing { paths: ByteStrings(), subfolders: [] }
-  sorted.sort_by(name => name)
-  for i, name in sorted {
-    if name.ends_with("/") { listing.subfolders.push(i) }
-    listing.paths.push_joined(prefix, name)
-  }
-
-  listing
+  Listing { order: sorting.sorted_order(names), names }
 }
 
 // It's as deep as the folders are, and the system limits the length of a path.
 fn add_files(edit names: ByteStrings, listings: Map<Text, Listing>, prefix: Str) {
   listing = listings.get(prefix) else panic("every subfolder was listed")
-  var from = 0
-  for at in listing.subfolders {
-    names.extend(listing.paths, from, at)
-    add_files(edit names, listings, listing.paths.text_at(at))
-    from = at + 1
+  for at in listing.order {
+    if listing.names.at(at).ends_with("/") {
+      add_files(edit names, listings, "{prefix}{listing.names.text_at(at)}")
+    } else {
+      names.push_joined(prefix, listing.names.at(at))
+    }
   }
-
-  names.extend(listing.paths, from, listing.paths.count())
 }
 
 fn read_files(top: io.Folder, take names: ByteStrings, limits: Limits) -> Assets {
@@ -113,11 +113,11 @@ fn read_files(top: io.Folder, take names: ByteStrings, limits: Limits) -> Assets
   contents = cores.fold(
     firsts,
     :in_order,
-    ByteStrings(),
+    ByteStrings.with_room(names.count(), 0),
     first => read_batch(top, names, first, limits.batch),
     (edit all, take batch) => {
       if all.bytes.size + batch.bytes.size > limits.total { fail TooLarge {} }
-      all.extend(batch, 0, batch.count())
+      all.extend(batch)
     },
   )
 

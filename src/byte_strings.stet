@@ -13,6 +13,13 @@ pub data TooLarge {}
 
 pub fn ByteStrings.new() -> ByteStrings { ByteStrings {} }
 
+pub fn ByteStrings.with_room(count: Size, size: Size) -> ByteStrings {
+  var all = ByteStrings {}
+  all.bytes.reserve_exact(size)
+  all.ends.reserve_exact(count)
+  all
+}
+
 pub fn ByteStrings.of(strings: [[u8]]) -> ByteStrings fails TooLarge {
   var all = ByteStrings {}
   for string in strings { all.push(string) }
@@ -44,11 +51,8 @@ pub fn ByteStrings.push_joined(edit self, first: [u8], second: [u8]) fails TooLa
   @ends.push(u32(@bytes.size))
 }
 
-// Adds the strings at `from..to` in another list.
-pub fn ByteStrings.extend(edit self, more: ByteStrings, from: Int, to: Int) fails TooLarge {
-  added = more.bytes[more.start(from)..more.start(to)]
-  if @bytes.size + added.size > max_total_size { fail TooLarge {} }
-  shift = @bytes.size - more.start(from)
-  for end in more.ends[from..to] { @ends.push(u32(end + shift)) }
-  @bytes.extend(added)
+pub fn ByteStrings.extend(edit self, more: ByteStrings) fails TooLarge {
+  if @bytes.size + more.bytes.size > max_total_size { fail TooLarge {} }
+  for end in more.ends { @ends.push(u32(@bytes.size) + end) }
+  @bytes.extend(more.bytes)
 }
