@@ -46,14 +46,20 @@ inline fn Joiner.first_from(edit self, from: u32) -> u32 {
 
 // Joins the chain that ends with `string` to the first other chain that begins with one of the
 // strings in `from..end`. Returns false if there's none.
-pub inline fn Joiner.try_join(edit self, string: u32, from: u32, end: u32, overlap: u32) -> Bool {
+pub inline fn Joiner.try_join(
+  edit self,
+  string: u32,
+  from: u32,
+  end: u32,
+  overlap: fn() -> u32,
+) -> Bool {
   var next = @first_from(from)
   if next >= end { return false }
   own_first = @other_end[string]
   if next == own_first { next = @first_from(next + 1) }  // That would close a ring.
   if next >= end { return false }
 
-  @joins[string] = Join { next, overlap }
+  @joins[string] = Join { next, overlap: overlap() }
   @skip_to[next] = next + 1
   last = @other_end[next]
   @other_end[own_first] = last
@@ -88,7 +94,12 @@ pub fn join_greedily(index: Index, is_included: [Bool]) -> Chains {
 
   while open_ends.pop(is_tried_first) is some(open) and open.overlap != root {
     (from, end) = index.strings_from(open.overlap)
-    if not joiner.try_join(open.string, u32(from), u32(end), u32(index.length(open.overlap))) {
+    if not joiner.try_join(
+      open.string,
+      u32(from),
+      u32(end),
+      () => u32(index.length(open.overlap)),
+    ) {
       open_ends.push(OpenEnd { ..open, overlap: index.link(open.overlap) }, is_tried_first)
     }
   }

@@ -53,11 +53,12 @@ pub inline fn Budget.spend(edit self, cost: Int) fails OverBudget {
 }
 
 // Returns a budget for one of several parts that run at once, some of which need more than others.
-pub fn Budget.share(self, parts: Int) -> Budget { Budget { left: 4 * @left / parts } }
+pub fn Budget.share(self, parts: Int) -> Budget { Budget { left: 4 * @left / max(parts, 4) } }
 
 pub data Member { string: u32, extent: Extent }
 
-// The members whose first windows have one hash are all in `first..end`. A free slot ends at 0.
+// The members at `first..end` have one first window, and no other has its hash. If others do, the
+// range is all the members. A free slot ends at 0.
 type Slot { hash: u32 = 0, first: u32 = 0, end: u32 = 0 }
 
 // A hash that finds so many slots taken isn't stored, and is searched for among all the members.
@@ -71,7 +72,7 @@ pub inline fn prefetch_window(text: [u8], start: Int, width: Int) {
   text.prefetch(start + width - 1)
 }
 
-pub type Lookup { text: [u8], pub readonly members: List<Member>, slots: List<Slot> }
+pub type Lookup { text: [u8], width: Int, pub readonly members: List<Member>, slots: List<Slot> }
 
 // Holds the strings that are wanted, all of which have to be as long as the level's window.
 pub fn Lookup.new(strings: Strings, level: Level, is_wanted: fn(Int) -> Bool) -> Lookup {
@@ -96,12 +97,22 @@ pub fn Lookup.new(strings: Strings, level: Level, is_wanted: fn(Int) -> Bool) ->
     hash_of(members[firsts[i]].extent.of(text)[..width])
   })
 
-  var lookup = Lookup { text, members, slots: List.filled(2 * firsts.size + max_probes, Slot {}) }
+  var lookup = Lookup {
+    text,
+    width,
+    members,
+    slots: List.filled(2 * firsts.size + max_probes, Slot {}),
+  }
+
   for i, hash in hashes {
     if hashes.get(i + prefetch_distance) is some(ahead) { lookup.prefetch(ahead) }
     at = lookup.find_slot(hash) else continue
-    first = if lookup.slots[at].end == 0 { firsts[i] } else { lookup.slots[at].first }
-    lookup.slots[at] = Slot { hash, first, end: firsts.get(i + 1) else u32(lookup.members.size) }
+    count = u32(lookup.members.size)
+    lookup.slots[at] = if lookup.slots[at].end == 0 {
+      Slot { hash, first: firsts[i], end: firsts.get(i + 1) else count }
+    } else {
+      Slot { hash, first: 0, end: count }
+    }
   }
 
   lookup
@@ -123,51 +134,77 @@ inline fn Lookup.find_slot(self, hash: u32) -> Int? {
   none
 }
 
+// The members at `first..end` all begin with the same `known` bytes, which a search passes over.
+type Range { first: Int, end: Int, known: Int }
+
 // Returns a range that has every member whose first window has this hash.
-pub inline fn Lookup.candidates(self, hash: u32) -> (Int, Int) {
-  at = @find_slot(hash) else return (0, @members.size)
-  (@slots[at].first, @slots[at].end)
+inline fn Lookup.candidates(self, hash: u32) -> Range {
+  at = @find_slot(hash) else return Range { first: 0, end: @members.size, known: 0 }
+  slot = @slots[at]
+  known = if slot.end - slot.first == @members.size { 0 } else { @width }
+  Range { first: slot.first, end: slot.end, known }
 }
 
 // Two strings *agree* if one begins with the other.
 type Comparison = before | agrees | after
 
-inline fn Lookup.compare(self, member: Int, query: [u8], edit budget: Budget) -> Comparison {
-  bytes = @members[member].extent.of(@text)
-  common = bytes.common_prefix(query).size
+inline fn Lookup.compare(
+  self,
+  member: Int,
+  query: [u8],
+  from: Int,
+  edit budget: Budget,
+) -> Comparison {
+  (bytes, wanted) = (@members[member].extent.of(@text)[from..], query[from..])
+  common = bytes.common_prefix(wanted).size
   budget.spend(8 + common / 16)
-  if common == bytes.size or common == query.size { return :agrees }
-  if bytes[common] < query[common] { :before } else { :after }
+  if common == bytes.size or common == wanted.size { return :agrees }
+  if bytes[common] < wanted[common] { :before } else { :after }
 }
 
-// Returns a member in the range that agrees with the query.
-pub inline fn Lookup.find(self, range: (Int, Int), query: [u8], edit budget: Budget) -> Int? {
-  var low = range.0, high = range.1
+// Returns a member that agrees with the query, whose first window has this hash.
+pub inline fn Lookup.find(self, hash: u32, query: [u8], edit budget: Budget) -> Int? {
+  @find_in(@candidates(hash), query, edit budget)
+}
+
+inline fn Lookup.find_in(self, range: Range, query: [u8], edit budget: Budget) -> Int? {
+  var low = range.first, high = range.end
   while low < high {
     middle = (low + high) / 2
-    match @compare(middle, query, edit budget) {
+    match @compare(middle, query, range.known, edit budget) {
       :before => low = middle + 1
-      :agrees => return middle
       :after => high = middle
+
+      // So far only the hash says that the query begins as they do.
+      :agrees => {
+        budget.spend(range.known / 16)
+        is_same = @members[middle].extent.of(@text).starts_with(query[..range.known])
+        return if is_same { middle } else { none }
+      }
     }
   }
 
   none
 }
 
-// Returns the first and the last of the members in the range that agree with the query.
-pub fn Lookup.find_all(self, range: (Int, Int), query: [u8], edit budget: Budget) -> (Int, Int)? {
-  found = try @find(range, query, edit budget)
-  (@furthest(found, range.0, query, edit budget), @furthest(found, range.1 - 1, query, edit budget))
+// Like `find`, but returns the first and the last of the members that agree.
+pub fn Lookup.find_all(self, hash: u32, query: [u8], edit budget: Budget) -> (Int, Int)? {
+  range = @candidates(hash)
+  found = try @find_in(range, query, edit budget)
+  first =
+    furthest(found, range.first, at => @compare(at, query, range.known, edit budget) is :agrees)
+  last =
+    furthest(found, range.end - 1, at => @compare(at, query, range.known, edit budget) is :agrees)
+  (first, last)
 }
 
 // Starts from a member that agrees, and returns the one nearest to `limit` that does too.
-inline fn Lookup.furthest(self, found: Int, limit: Int, query: [u8], edit budget: Budget) -> Int {
-  if found == limit or @compare(limit, query, edit budget) is :agrees { return limit }
+inline fn furthest<E>(found: Int, limit: Int, agrees: fn(Int) -> Bool fails E) -> Int {
+  if found == limit or agrees(limit) { return limit }
   var inside = found, outside = limit
   while (outside - inside).abs() > 1 {
     middle = (inside + outside) / 2
-    if @compare(middle, query, edit budget) is :agrees { inside = middle } else { outside = middle }
+    if agrees(middle) { inside = middle } else { outside = middle }
   }
 
   inside

@@ -9,8 +9,7 @@ fn expect_plain_ranges(assets: [List<u8>], level: Level, queries: [List<u8>]) {
   var budget = Budget { left: 1 << 40 }
   for query in queries.filter(query => query.size >= width) {
     agree = members.map(member => member.starts_with(query) or query.starts_with(member))
-    range = lookup.candidates(hash_of(query[..width]))
-    match lookup.find_all(range, query, edit budget) {
+    match lookup.find_all(hash_of(query[..width]), query, edit budget) {
       some((first, last)) => expect agree.find(true) == first and agree.find_last(true) == last
       none => expect not agree.has(true)
     }
@@ -31,6 +30,7 @@ test "windows that have the same hash are told apart" {
   between = [u8(0), 2].repeat(128)
   expect_plain_ranges([morse, between, opposite], 8, [morse, between, opposite])
   expect_plain_ranges([morse], 8, [opposite])
+  expect_plain_ranges([morse, between], 8, [opposite])
 }
 
 test "members that crowd into a few slots are still found" {

@@ -61,7 +61,7 @@ pub fn join_greedily(
       // The overlap whose bytes sort last goes first, and then the string whose bytes sort first.
       seeking.sort_by_int(offer => offer.string - offer.from * strings.count())
       seeking.retain(offer => {
-        is_open[offer.string] = not joiner.try_join(offer.string, offer.from, offer.end, size)
+        is_open[offer.string] = not joiner.try_join(offer.string, offer.from, offer.end, () => size)
         is_open[offer.string]
       })
     }
@@ -112,8 +112,7 @@ inline fn Search.next_offer(self, lost: Offer, edit budget: Budget) -> Offer? {
 
     ending = text[at..end]
     budget.spend(8 + width / 16)
-    range = @beginnings.candidates(hash_of(ending[..width]))
-    if @beginnings.find_all(range, ending, edit budget) is some((first, last)) {
+    if @beginnings.find_all(hash_of(ending[..width]), ending, edit budget) is some((first, last)) {
       return Offer {
         string: lost.string,
         size: u32(ending.size),

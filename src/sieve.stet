@@ -122,7 +122,7 @@ pub fn sift(strings: Strings, edit budget: Budget, words_per_block: Int = block_
   part_words = max(marks.size.ceil_div(max_parts), 4 * words_per_block).round_up(words_per_block)
   parts = marks.size.ceil_div(part_words)
   bounds = List.filled_by(parts + 1, part => min(part * part_words, marks.size))
-  share = budget.share(max(parts, 1))
+  share = budget.share(parts)
   found = parallel.map_parts(edit marks, bounds, (part, edit words) => {
     var sifter = Sifter { strings, filters, budget: share }
     for word in 0..words.size by words_per_block {
@@ -305,8 +305,7 @@ fn Sifter.find_guests(edit self, start: Int, words: Int, level: Level, first_ass
         }
       }
 
-      range = filter.guests.candidates(@hashes[place])
-      at = filter.guests.find(range, rest, edit @budget) else continue
+      at = filter.guests.find(@hashes[place], rest, edit @budget) else continue
       guest = filter.guests.members[at]
       if guest.extent.size > rest.size { continue }
       offset = u32(start + place - assets.start(asset))
