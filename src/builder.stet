@@ -3,7 +3,7 @@
 import crc
 import parallel
 import ./asset_folder { Assets }
-import ./cartridge { Damaged, Directory, Row, TooLarge }
+import ./cartridge { Damaged, Directory, TooLarge }
 import ./packed_data { PackedData }
 import ./packer
 
@@ -14,7 +14,7 @@ pub type Image { head: List<u8>, data: PackedData }
 
 // The names have to be in rising order.
 pub fn build(assets: Assets) -> Image fails BadName | TooLarge {
-  tested claim if succeeds { is_faithful(result, assets) }
+  claim if succeeds { is_faithful(result, assets) }
 
   (names, contents) = (assets.names, assets.contents)
   are_plain = cartridge.is_plain(names.bytes)
@@ -25,13 +25,8 @@ pub fn build(assets: Assets) -> Image fails BadName | TooLarge {
   }
 
   packer.Packing { data, starts } = take packer.pack(contents)
-  head = cartridge.encode_head(
-    names.count(),
-    i => Row { start: starts[i], size: u32(contents.at(i).size), name_end: names.ends[i] },
-    names.bytes,
-    data.size(),
-  )
-
+  sizes = List.filled_by(contents.count(), i => u32(contents.at(i).size))
+  head = cartridge.encode_head(starts, sizes, names.ends, names.bytes, data.size())
   image = Image { head, data }
   if not is_faithful(image, assets) { panic("the packer made a wrong cartridge") }
   image

@@ -40,6 +40,8 @@ spec fn is_inside(rows: [u8], i: Int, names_size: Int, data_size: Int) -> Bool {
 pub inline fn Directory.entry(self, index: Int) -> Entry {
   require 0 <= index < @count
 
+  claim result.start == @rows.load_le32(12 * index)
+    and result.size == @rows.load_le32(12 * index + 4)
   claim result.end() <= @data_size
 
   at = index * entry_size
@@ -118,13 +120,19 @@ pub inline fn is_valid_cut(name: [u8], is_from_plain: Bool) -> Bool {
   (is_from_plain and has_plain_ends) or (name.utf8() is some(text) and is_valid_name(text))
 }
 
-// One entry of the directory, as it's stored.
-pub data Row { start: u32, size: u32, name_end: u32 }
+// Returns a cartridge's *head*, which is all that comes before the data. It writes the entries as
+// they are. `decode_head` accepts them if they lie in the data, and their names are valid and
+// rising.
+pub fn encode_head(
+  starts: [u32],
+  sizes: [u32],
+  name_ends: [u32],
+  names: [u8],
+  data_size: Size,
+) -> List<u8> fails TooLarge {
+  require sizes.size == starts.size, name_ends.size == starts.size
 
-// Returns a cartridge's *head*, which is all that comes before the data. It writes the rows as they
-// are. `decode_head` accepts them if they lie in the data, and their names are valid and rising.
-pub fn encode_head(count: Size, row_at: fn(Int) -> Row, names: [u8], data_size: Size) -> List<u8>
-    fails TooLarge {
+  count = starts.size
   size = header_size + count * entry_size + names.size + data_size + checksum_size
   if size > max_size { fail TooLarge {} }
 
@@ -135,10 +143,9 @@ pub fn encode_head(count: Size, row_at: fn(Int) -> Row, names: [u8], data_size: 
   head.put_le32(u32(count))
   head.put_le32(u32(names.size))
   for index in 0..count {
-    row = row_at(index)
-    head.put_le32(row.start)
-    head.put_le32(row.size)
-    head.put_le32(row.name_end)
+    head.put_le32(starts[index])
+    head.put_le32(sizes[index])
+    head.put_le32(name_ends[index])
   }
 
   head.extend(names)

@@ -27,7 +27,7 @@ pub fn pack(assets: ByteStrings) -> Packing {
 }
 
 // The sieve usually takes a small part of the index's time and memory, but long repeats can make it
-// quadratic. So it gives way to the index once it has taken about half as long as that would.
+// quadratic. So it gives way to the index once it has taken about as long as that would.
 const budget_per_byte = 32
 const min_budget = 1_000_000
 
