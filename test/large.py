@@ -47,6 +47,11 @@ def blank():
     return [bytes(i % 400) for i in range(COUNT)], 399
 
 
+def repeats():
+    """Long repeats at both ends use up the sieve's budget, and the index takes over."""
+    return [b"ab" * (i % 97) + b"%05d" % i + b"ab" * (i % 101) for i in range(COUNT)], None
+
+
 def run(*arguments):
     start = time.monotonic()
     done = subprocess.run([os.environ["PROGRAM"], *arguments], check=True, stdout=subprocess.PIPE)
@@ -83,7 +88,7 @@ kinds = ["sprites", "tunes", "maps"]
 for kind in kinds:
     os.makedirs(f"assets/{kind}")
 
-for shape in [noise, windows, two_letters, padded, blank, game]:
+for shape in [noise, windows, two_letters, padded, blank, repeats, game]:
     contents, best_size = shape()
     rng.shuffle(contents)
     assets = {f"{kinds[i % 3]}/{i}": asset for i, asset in enumerate(contents)}
