@@ -28,8 +28,8 @@ const options = system.TreeOptions {
   allow_empty_target: true,
 }
 
-pub fn extract(packed: Cartridge, to: Path) {
-  if packed.directory.count < min_parallel_files { return extract_in_order(packed, to) }
+pub fn extract(packed: Cartridge, to: Path, min_parallel: Int = min_parallel_files) {
+  if packed.directory.count < min_parallel { return extract_in_order(packed, to) }
 
   // A failure leaves nothing behind. If it happens again, the tree writer says which asset it was.
   extract_in_parallel(packed, to) catch _ { extract_in_order(packed, to) }
@@ -57,11 +57,14 @@ data Unusual {}
 
 fn extract_in_parallel(packed: Cartridge, to: Path) {
   workers = min(cores.count(), 255)
-  (jobs, hidden) = plan(packed, Int(packed.directory.count).ceil_div(2 * workers))
+  (jobs, left_over) = plan(packed, Int(packed.directory.count).ceil_div(2 * workers))
   file_trees.save_tree_with(to, options, (edit tree) => {
     top = open_unfinished_tree(to)
     for job in jobs { tree.add_folder(split_path(name_of(packed, job.from)).0) }
-    for index in hidden { add_asset(edit tree, packed, index) }
+    for index in left_over { add_asset(edit tree, packed, index) }
+
+    // It was empty, so this shows that it's the folder that the tree writer is filling.
+    if top.list_names().is_empty() { fail Unusual {} }
 
     // The largest go first, so that the cores finish together.
     with Jobs = JobQueue.new(jobs.sorted_by(job => job.to - job.from)) {
@@ -77,15 +80,15 @@ fn extract_in_parallel(packed: Cartridge, to: Path) {
 }
 
 // Creating a file locks its folder, so a folder is one job unless it has more than `max_files`.
-// Also returns the hidden files, which are left to the tree writer, as it keeps some such names for
-// itself.
+// Also returns the assets that are left to the tree writer. Those are the first, so that it adds at
+// least one, and the hidden files, as it keeps some such names for itself.
 fn plan(packed: Cartridge, max_files: Int) -> (List<Job>, List<Int>) {
-  var jobs = List<Job>(), hidden = List<Int>(), last_folder = "".bytes
+  var jobs = List<Job>(), left_over = List<Int>(), last_folder = "".bytes
   for index in 0..packed.directory.count {
     path = packed.directory.entry(index).name
     name_start = (path.find_last('/') else -1) + 1
-    if path[name_start] == '.' {
-      hidden.push(index)
+    if index == 0 or path[name_start] == '.' {
+      left_over.push(index)
     } else if edit jobs.last() is some(job)
         and job.to == index
         and job.to - job.from < max_files
@@ -97,12 +100,13 @@ fn plan(packed: Cartridge, max_files: Int) -> (List<Job>, List<Int>) {
     }
   }
 
-  (jobs, hidden)
+  (jobs, left_over)
 }
 
 // Opens the top of the tree that `save_tree_with` has just begun. As its documentation says, that's
 // a subfolder of one beside the target, which only this user may open and which the save has
 // locked.
+// After some crashes it lies deeper, and then this fails.
 fn open_unfinished_tree(to: Path) -> io.Folder {
   file_details.with_parent(to, (parent, name) => {
     stage = parent.subfolder(".partial-tree-of-{name}")
