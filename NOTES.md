@@ -21,6 +21,9 @@
   whose last asset's bytes sort first wins, and then the right piece whose first asset's do. Pieces
   that overlap nothing more are laid out in the order of their first assets' bytes. So the packed
   data doesn't depend on the assets' names.
+- An asset that another begins with lies at the start of the first such asset, in order of their
+  bytes. Any other that's inside some lies in the one that has it nearest its start, and then the
+  first.
 - `pack` takes every file below the folder, hidden ones too. It refuses a link or a special file, a
   name that isn't UTF-8 or has control characters, and a cartridge that would be inside the folder.
 - `pack` replaces an existing file at the cartridge's path. Empty folders, modes and times aren't kept.
@@ -31,5 +34,7 @@
 - `extract` needs a folder that's new or empty, inside one that exists, and it can't be named as `.`.
   It refuses a cartridge with a name like its own scratch folder's, `.partial-tree-of-…`, whose
   assets `cat` can still read.
+- `extract` syncs the whole disk several times while it writes a cartridge of 256 assets or more,
+  which also flushes what other programs have written there.
 - Assets share bytes only if they lie on the same bytes of the cartridge. Equal bytes in two places
   aren't reported.
