@@ -3,6 +3,7 @@
 import crc
 import parallel
 import ./asset_folder { Assets }
+import ./asset_name
 import ./cartridge { Damaged, Directory, TooLarge }
 import ./packed_data { PackedData }
 import ./packer
@@ -17,11 +18,11 @@ pub fn build(assets: Assets) -> Image fails BadName | TooLarge {
   claim if succeeds { is_faithful(result, assets) }
 
   (names, contents) = (assets.names, assets.contents)
-  are_plain = cartridge.is_plain(names.bytes)
+  are_plain = asset_name.is_plain(names.bytes)
   for i in 0..names.count() {
-    if not cartridge.is_valid_cut(names.at(i), are_plain) {
-      fail BadName { name: names.text_at(i) }
-    }
+    name = names.at(i)
+    proof asset_name.cut_is_plain(names.bytes, names.start(i), names.ends[i])
+    if not asset_name.is_valid_cut(name, are_plain) { fail BadName { name: names.text_at(i) } }
   }
 
   packer.Packing { data, starts } = take packer.pack(contents)

@@ -10,6 +10,7 @@
 must not panic
 
 import crc
+import ./asset_name
 
 const magic = "OCP1"
 pub const header_size = 16
@@ -91,35 +92,6 @@ Damaged is Shown {
 // The cartridge would be larger than `max_size`.
 pub data TooLarge {}
 
-// A name is a path below a folder, such as sprites/dragon, that's safe to show on a terminal.
-pub fn is_valid_name(name: Str) -> Bool {
-  for char in name.chars {
-    if char.is_unsafe_to_print() { return false }
-  }
-
-  not name.split('/').any(part => part == "" or part == "." or part == "..")
-}
-
-// Whether the text is printable ASCII in which no slash comes before a slash or a dot. Then a name
-// that's cut from it can only be invalid at its ends.
-pub simd fn is_plain(text: [u8]) -> Bool {
-  last = text.last() else return true
-  var odd = u8(not (' ' <= last <= '~'))
-  for i in 1..text.size {
-    (byte, next) = (text[i - 1], text[i])
-    odd |= u8((byte < ' ') | (byte > '~') | ((byte == '/') & ((next == '/') | (next == '.'))))
-  }
-
-  odd == 0
-}
-
-// Like `is_valid_name`, for a name that's cut from a text which is known to be plain or not.
-pub inline fn is_valid_cut(name: [u8], is_from_plain: Bool) -> Bool {
-  has_plain_ends =
-    name.size > 0 and name[0] != '/' and name[0] != '.' and name[name.size - 1] != '/'
-  (is_from_plain and has_plain_ends) or (name.utf8() is some(text) and is_valid_name(text))
-}
-
 // Returns a cartridge's *head*, which is all that comes before the data. It writes the entries as
 // they are. `decode_head` accepts them if they lie in the data, and their names are valid and
 // rising.
@@ -194,7 +166,7 @@ pub fn decode_head(head: [u8], image_size: Size) -> Directory fails Damaged {
   names = head[names_start..data_start]
   data_size = image_size - checksum_size - data_start
 
-  are_plain = is_plain(names)
+  are_plain = asset_name.is_plain(names)
   var previous = names[..0], name_start = u32(0)
   for index in 0..count {
     invariant every i in 0..index { is_inside(rows, i, names.size, data_size) }
@@ -203,7 +175,11 @@ pub fn decode_head(head: [u8], image_size: Size) -> Directory fails Damaged {
     at = Int(index) * entry_size
     name_end = rows.load_le32(at + 8)
     name = names.slice(name_start, name_end) else fail :bad_name(index)
-    if not is_valid_cut(name, are_plain) or not previous.less(name) { fail :bad_name(index) }
+    proof asset_name.cut_is_plain(names, name_start, name_end)
+    if not asset_name.is_valid_cut(name, are_plain) or not previous.less(name) {
+      fail :bad_name(index)
+    }
+
     if Int(rows.load_le32(at)) + rows.load_le32(at + 4) > data_size { fail :points_outside(index) }
     (previous, name_start) = (name, name_end)
   }

@@ -1,4 +1,5 @@
 import crc
+import ./asset_name
 import ./samples { encode }
 
 fn Cartridge.entries(self) -> List<Entry> {
@@ -76,9 +77,9 @@ test "the quick test of names agrees with the full one" {
     word = List.filled_by(5, i => letters[(number >> (2 * i)) & 3]).utf8_lossy()
     for cut in 0..=5 {
       (first, second) = (word[..cut], word[cut..])
-      expect is_accepted(with_names([first])) == is_valid_name(first)
+      expect is_accepted(with_names([first])) == asset_name.is_valid_name(first)
       expect is_accepted(with_names([first, second]))
-        == (is_valid_name(first) and is_valid_name(second) and first < second)
+        == (asset_name.is_valid_name(first) and asset_name.is_valid_name(second) and first < second)
     }
   }
 }
