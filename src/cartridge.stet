@@ -6,6 +6,8 @@
 //   data       the packed data, of which each asset is one slice
 //   checksum   the CRC-32 of everything before it
 
+part format
+
 // A cartridge may come from anywhere, so every index and sum here has to be proved safe.
 must not panic
 
@@ -31,19 +33,23 @@ pub type Directory {
   names: [u8],
 } where rows.size == entry_size * Int(count)
   claim every i in 0..@count { is_inside(@rows, i, @names.size, @data_size) }
+  claim every i in 0..@count { is_well_named(@rows, i, @names) }
 
-spec fn is_inside(rows: [u8], i: Int, names_size: Int, data_size: Int) -> Bool {
-  Int(rows.load_le32(12 * i)) + rows.load_le32(12 * i + 4) <= data_size
-    and rows.load_le32(12 * i + 8) <= names_size
-    and (i == 0 or rows.load_le32(12 * i - 4) <= rows.load_le32(12 * i + 8))
+pub spec fn Directory.start_of(self, index: Int) -> Int { start_in(@rows, index) }
+pub spec fn Directory.size_of(self, index: Int) -> Int { size_in(@rows, index) }
+pub spec fn Directory.name_of(self, index: Int) -> [u8] { name_in(@rows, index, @names) }
+
+// It's the directory that the image has.
+pub spec fn Directory.is_from(self, image: [u8]) -> Bool {
+  @count == count_of(image) and @rows == rows_of(image) and @names == names_of(image)
 }
 
 pub inline fn Directory.entry(self, index: Int) -> Entry {
   require 0 <= index < @count
 
-  claim result.start == @rows.load_le32(12 * index)
-    and result.size == @rows.load_le32(12 * index + 4)
+  claim result.start == @start_of(index) and result.size == @size_of(index)
   claim result.end() <= @data_size
+  claim result.name == @name_of(index) and asset_name.is_valid(result.name)
 
   at = index * entry_size
   name_start = if index == 0 { u32(0) } else { @rows.load_le32(at - 4) }
@@ -60,6 +66,8 @@ pub type Cartridge { pub readonly directory: Directory, pub readonly data: [u8] 
 
 pub fn Cartridge.contents(self, index: Int) -> [u8] {
   require 0 <= index < @directory.count
+
+  claim result == stretch(@data, @directory.start_of(index), @directory.size_of(index))
 
   entry = @directory.entry(index)
   @data[entry.start..entry.end()]
@@ -127,6 +135,7 @@ pub fn encode_head(
 // Checks the header, given the first bytes of a cartridge and its whole size. Returns the size of
 // its head.
 pub fn head_size(first_bytes: [u8], image_size: Size) -> Size fails Damaged {
+  claim succeeds == is_good_header(first_bytes, image_size)
   claim if succeeds {
     first_bytes.size >= 16
       and first_bytes.load_le32(4) == image_size
@@ -147,16 +156,16 @@ pub fn head_size(first_bytes: [u8], image_size: Size) -> Size fails Damaged {
 
 // Checks all but the checksum, given at least the head of a cartridge, and its whole size.
 pub fn decode_head(head: [u8], image_size: Size) -> Directory fails Damaged {
-  claim if succeeds { head.size >= 16 and head.load_le32(4) == image_size }
-
-  // The entries are the cartridge's own, and the data is what lies between the names and the
-  // checksum. So Directory's claim is about the cartridge.
+  claim succeeds == is_good_head(head, image_size)
   claim if succeeds {
-    result.count == head.load_le32(8)
-      and result.rows == head[16..16 + 12 * Int(result.count)]
-      and result.names.size == head.load_le32(12)
-      and 16 + 12 * Int(result.count) + head.load_le32(12) + result.data_size + 4 == image_size
+    result.is_from(head) and result.data_size == image_size - data_start_of(head) - 4
   }
+
+  claim if succeeds {
+    result.data_start() + result.data_size + 4 == image_size <= max_size
+  }
+
+  claim if succeeds { result.data_start() <= head.size }
 
   data_start = head_size(head, image_size)
   if head.size < data_start { fail :truncated }
@@ -166,16 +175,22 @@ pub fn decode_head(head: [u8], image_size: Size) -> Directory fails Damaged {
   names = head[names_start..data_start]
   data_size = image_size - checksum_size - data_start
 
+  prove rows == rows_of(head) and names == names_of(head)
+
   are_plain = asset_name.is_plain(names)
   var previous = names[..0], name_start = u32(0)
   for index in 0..count {
     invariant every i in 0..index { is_inside(rows, i, names.size, data_size) }
-    invariant index == 0 or name_start == rows.load_le32(12 * Int(index) - 4)
+    invariant every i in 0..index { is_well_named(rows, i, names) }
+    invariant name_start == name_start_in(rows, index)
+    invariant previous == if index == 0 { names[..0] } else { name_in(rows, Int(index) - 1, names) }
 
     at = Int(index) * entry_size
     name_end = rows.load_le32(at + 8)
     name = names.slice(name_start, name_end) else fail :bad_name(index)
+    prove name == name_in(rows, index, names)
     proof asset_name.cut_is_plain(names, name_start, name_end)
+    proof if asset_name.is_valid(name) { asset_name.valid_stays_inside(name) }
     if not asset_name.is_valid_cut(name, are_plain) or not previous.less(name) {
       fail :bad_name(index)
     }
@@ -189,12 +204,9 @@ pub fn decode_head(head: [u8], image_size: Size) -> Directory fails Damaged {
 
 // Checks a whole cartridge. The result borrows the directory and the data from the image.
 pub fn decode(image: [u8]) -> Cartridge fails Damaged {
-  claim if succeeds { image.size >= 20 and image.load_le32(4) == image.size }
+  claim succeeds == is_good(image)
   claim if succeeds {
-    result.directory.count == image.load_le32(8)
-      and result.directory.rows == image[16..16 + 12 * Int(image.load_le32(8))]
-      and result.data
-        == image[16 + 12 * Int(image.load_le32(8)) + image.load_le32(12)..image.size - 4]
+    result.directory.is_from(image) and result.data == data_of(image)
   }
 
   directory = decode_head(image, image.size)
