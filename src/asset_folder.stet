@@ -7,6 +7,7 @@
 import cores
 import io
 import unix { FileInfo }
+import ./asset_name { stays_inside }
 import ./byte_strings { ByteStrings, TooLarge, max_total_size }
 import ./sorting
 
@@ -149,6 +150,10 @@ pub fn with_subfolder<T: Owned, E>(
 
 // Returns the path of the folder that a file is in, and its name there.
 pub fn split_path(path: Str) -> (Str, Str) {
+  claim not result.1.has('/')
+  claim path == result.0 + "/" + result.1 or (result.0 == "" and path == result.1)
+  claim if stays_inside(path) { stays_inside(result.0) and stays_inside(result.1) }
+
   slash = path.find_last('/') else return (path[..0], path)
   (path[..slash], path[slash + 1..])
 }

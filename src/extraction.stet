@@ -6,6 +6,8 @@
 // a large cartridge it adds only the folders. All the cores then fill them, while another thread
 // keeps the disk busy.
 
+part proofs/extraction
+
 import cores
 import file_details
 import file_trees { TreeWriter }
@@ -14,6 +16,7 @@ import system { Disk }
 import tasks
 import unix { FileControl }
 import ./asset_folder { split_path, with_subfolder }
+import ./asset_name { stays_inside }
 import ./cartridge { Cartridge }
 
 // With fewer files than this, threads would gain nothing.
@@ -29,6 +32,22 @@ const options = system.TreeOptions {
 }
 
 pub fn extract(packed: Cartridge, to: Path, min_parallel: Int = min_parallel_files) {
+  // Every name that the tree writer is given, and every file that the cores create, is inside the
+  // tree. The cores only create files that aren't there.
+  claim before TreeWriter.add_file(_, name, _, _) { stays_inside(name) }
+  claim before TreeWriter.add_folder(_, name, _) { stays_inside(name) }
+  claim before with_subfolder(_, path, _) { stays_inside(path) }
+  claim before create_file(_, name, _) { stays_inside(name) and not name.has('/') }
+  claim never uses files except [
+    files.read,
+    file_trees.save_tree_with,
+    TreeWriter.add_file,
+    TreeWriter.add_folder,
+    create_file,
+    open_unfinished_tree,
+    keep_syncing,
+  ]
+
   if packed.directory.count < min_parallel { return extract_in_order(packed, to) }
 
   // A failure leaves nothing behind. If it happens again, the tree writer says which asset it was.
@@ -46,7 +65,11 @@ fn add_asset(edit tree: TreeWriter, packed: Cartridge, index: Int) {
 }
 
 inline fn name_of(packed: Cartridge, index: Int) -> Str {
-  packed.directory.entry(index).name.utf8() else panic("the decoder checks names")
+  claim result == packed.directory.name_of(index) and stays_inside(result)
+
+  name = packed.directory.entry(index).name
+  proof asset_name.valid_stays_inside(name)
+  name.utf8() else panic("the decoder checks names")
 }
 
 // The assets at `from..to` in the directory, which are all in one folder.
@@ -83,8 +106,19 @@ fn extract_in_parallel(packed: Cartridge, to: Path) {
 // Also returns the assets that are left to the tree writer. Those are the first, so that it adds at
 // least one, and the hidden files, as it keeps some such names for itself.
 fn plan(packed: Cartridge, max_files: Int) -> (List<Job>, List<Int>) {
+  // No asset is left out, and none is written to another's folder.
+  claim every i in 0..packed.directory.count { is_planned(i, result.0, result.1) }
+  claim every job in result.0 { job.is_in_one_folder(packed) }
+
   var jobs = List<Job>(), left_over = List<Int>(), last_folder = "".bytes
   for index in 0..packed.directory.count {
+    invariant every i in 0..index { is_planned(i, jobs, left_over) }
+    invariant every job in jobs { job.is_in_one_folder(packed) }
+    invariant if jobs.last() is some(job) {
+      job.from < job.to and last_folder == folder_of(packed, job.from)
+    }
+
+    spec (earlier_jobs, earlier_left_over) = (jobs, left_over)
     path = packed.directory.entry(index).name
     name_start = (path.find_last('/') else -1) + 1
     if index == 0 or path[name_start] == '.' {
@@ -98,9 +132,25 @@ fn plan(packed: Cartridge, max_files: Int) -> (List<Job>, List<Int>) {
       jobs.push(Job { from: index, to: index + 1 })
       last_folder = path[..name_start]
     }
+
+    proof plan_grows(index, earlier_jobs, earlier_left_over, jobs, left_over)
   }
 
   (jobs, left_over)
+}
+
+spec fn is_planned(index: Int, jobs: [Job], left_over: [Int]) -> Bool {
+  left_over.has(index) or any at in 0..jobs.size { jobs[at].from <= index < jobs[at].to }
+}
+
+spec fn Job.is_in_one_folder(self, packed: Cartridge) -> Bool {
+  every i in @from..@to { folder_of(packed, i) == folder_of(packed, @from) }
+}
+
+// An asset's name, up to and with its last slash.
+spec fn folder_of(packed: Cartridge, index: Int) -> [u8] {
+  name = packed.directory.name_of(index)
+  name[..(name.find_last('/') else -1) + 1]
 }
 
 // Opens the top of the tree that `save_tree_with` has just begun. As its documentation says, that's
@@ -133,13 +183,18 @@ locked port Jobs = JobQueue { next, finish, is_finished }
 fn write_files(packed: Cartridge, job: Job, top: io.Folder) {
   with_subfolder(top, split_path(name_of(packed, job.from)).0, folder => {
     for index in job.from..job.to {
-      name = split_path(name_of(packed, index)).1
-      :ok(file) = Disk.open(folder.handle.below(name), :create_new, :mode(options.mode))
-        else fail Unusual {}
-      :done = Disk.write_at(file, 0, packed.contents(index)) else fail Unusual {}
-      :done = Disk.close(file) else fail Unusual {}
+      create_file(folder, split_path(name_of(packed, index)).1, packed.contents(index))
     }
   })
+}
+
+inline fn create_file(folder: io.Folder, name: Str, contents: [u8]) {
+  claim before Disk.open(at, mode, _) { at == folder.handle.below(name) and mode is :create_new }
+
+  :ok(file) = Disk.open(folder.handle.below(name), :create_new, :mode(options.mode))
+    else fail Unusual {}
+  :done = Disk.write_at(file, 0, contents) else fail Unusual {}
+  :done = Disk.close(file) else fail Unusual {}
 }
 
 // This only leaves less to do for the tree writer's own sync, which is what makes the tree durable.

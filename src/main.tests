@@ -3,6 +3,8 @@ import server/scenarios {
   CommandResult, check_all_or_nothing, check_concurrent, read_file, read_file_bytes, run_command,
   write_file,
 }
+import ./cartridge { Entry }
+import ./samples
 
 // Runs a test's commands on a machine that has a folder of assets.
 fn with_tool(scene: fn()) {
@@ -143,6 +145,21 @@ test "a damaged cartridge is refused" with scenarios {
       expect run_command(command)
         == refused("bad: directory entry 0 points outside the cartridge's data")
     }
+  })
+}
+
+test "a name that leads out of the folder is refused, however many assets there are"
+    with scenarios {
+  with_tool(() => {
+    // Hundreds of assets are extracted on all cores, and plain names take the quick check.
+    count = each(1, 300)
+    names = List.filled_by(count, i => "a/{i.zero_pad(3)}") + [each("b/../../x", "é/../../x")]
+    write_file("bad", samples.encode(names.map(name => Entry { name, start: 0, size: 1 }), "!"))
+    for command in readers {
+      expect run_command(command) == refused("bad: directory entry {count} has a bad name")
+    }
+
+    expect read_file("x") is none and read_file("out/a/000") is none
   })
 }
 
