@@ -1,3 +1,4 @@
+import system { FakeDisk }
 import ./cartridge { Entry }
 import ./samples
 
@@ -21,4 +22,14 @@ test "data that's checked in parts has its previews, and no flipped bit is misse
     expect in_memory(image).check_data([], read_size) fails Damaged.bad_checksum
     image[at] ^= 4
   }
+}
+
+test "a file that's cut short after it was opened is refused"
+    with Fs, Disk, FileInfo, FileControl = FakeDisk.new() {
+  image = samples.encode([Entry { name: "a", start: 0, size: 5 }], "hello")
+  io.save("cart", image)
+  file = CartridgeFile.open("cart")
+  expect file.check_data([]) succeeds
+  io.open_to_write("cart").resize(image.size - each(1, 6))
+  expect file.check_data([]) fails Damaged.truncated
 }

@@ -35,12 +35,25 @@ pub spec fn joined(first: u32, second: u32, second_size: Int) -> u32 {
   times_x(first, 8 * second_size) ^ second
 }
 
-pub proof fn joined_is_whole(first: [u8], second: [u8]) {
-  claim joined(crc.crc32_of(0, first), crc.crc32_of(0, second), second.size)
-    == crc.crc32_of(0, first + second)
+pub proof fn joined_is_whole(bytes: [u8], middle: Int, end: Int) {
+  require 0 <= middle <= end <= bytes.size
 
-  crc.crc32_of_concatenation(0, first, second)
-  start_is_shifted(crc.crc32_of(0, first), second, second.size)
+  claim joined(crc.crc32_of(0, bytes[..middle]), crc.crc32_of(0, bytes[middle..end]), end - middle)
+    == crc.crc32_of(0, bytes[..end])
+
+  continues(bytes, 0, middle, end)
+  start_is_shifted(crc.crc32_of(0, bytes[..middle]), bytes[middle..end], end - middle)
+}
+
+// A checksum can also be carried on from one stretch to the next.
+pub proof fn continues(bytes: [u8], from: Int, middle: Int, to: Int) {
+  require 0 <= from <= middle <= to <= bytes.size
+
+  claim crc.crc32_of(crc.crc32_of(0, bytes[from..middle]), bytes[middle..to])
+    == crc.crc32_of(0, bytes[from..to])
+
+  crc.crc32_of_concatenation(0, bytes[from..middle], bytes[middle..to])
+  prove bytes[from..middle] + bytes[middle..to] == bytes[from..to]
 }
 
 fn multiply(a: u32, b: u32) -> u32 {

@@ -85,3 +85,16 @@ spec fn number_at(bytes: [u8], at: Int) -> Int {
 pub spec fn stretch(bytes: [u8], start: Int, size: Int) -> [u8] {
   if 0 <= start <= start + size <= bytes.size { bytes[start..start + size] } else { [] }
 }
+
+// What follows the head doesn't change what the head says.
+pub proof fn head_decides(image: [u8], head: [u8]) {
+  claim if 16 <= head.size <= image.size
+      and head == image[..head.size]
+      and data_start_of(head) <= head.size {
+    count_of(head) == count_of(image)
+      and data_start_of(head) == data_start_of(image)
+      and rows_of(head) == rows_of(image)
+      and names_of(head) == names_of(image)
+      and is_good_head(head, image.size) == is_good_head(image, image.size)
+  }
+}

@@ -124,6 +124,20 @@ fn all_shares(path: Path, at_least: Threshold) {
 }
 
 fn run(command: Command) {
+  // Every command that reads a cartridge refuses the same ones, whichever way it reads.
+  claim every contents: List<u8> {
+    if command is not :pack(_, _) and cartridge_file.has_contents(command.cartridge(), contents) {
+      (if succeeds { cartridge.is_good(contents) })
+        and if fails Damaged(_) { not cartridge.is_good(contents) }
+    }
+  }
+
+  // Nothing is reported or extracted until the whole cartridge has been checked.
+  claim before Stdout.write(_) { is_checked() }
+  claim before Console.print(_) { command is :pack(_, _) or is_checked() }
+  claim before io.with_stdout(_) { is_checked() }
+  claim before extraction.extract(_, _, _) { is_checked() }
+
   match command {
     :pack(folder, out) => pack(folder.path(), out.path())
     :list(file) => list(file.path())
@@ -134,6 +148,11 @@ fn run(command: Command) {
       none => all_shares(file.path(), options.at_least)
     }
   }
+}
+
+spec fn is_checked() -> Bool {
+  cartridge.decode returned _
+    or (CartridgeFile.directory returned _ and CartridgeFile.check_data returned _)
 }
 
 fn Command.cartridge(self) -> Path {

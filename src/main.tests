@@ -1,4 +1,5 @@
 // These tests run the real main on a simulated machine.
+import crc
 import server/scenarios {
   CommandResult, check_all_or_nothing, check_concurrent, read_file, read_file_bytes, run_command,
   write_file,
@@ -145,6 +146,30 @@ test "a damaged cartridge is refused" with scenarios {
       expect run_command(command)
         == refused("bad: directory entry 0 points outside the cartridge's data")
     }
+  })
+}
+
+// The checksum may be mended, as a faulty packer would, so that the damage has to be found by
+// itself.
+test "every reader refuses what the decoder does, for the same reason" (
+  place: u8,
+  byte: u8,
+  is_mended: Bool,
+) with scenarios {
+  with_cartridge(() => {
+    var image = read_file_bytes("cart") else panic("it was just packed")
+    image[place % image.size] = byte
+    if is_mended {
+      image.store_le32(image.size - 4, crc.crc32(0, image[..image.size - 4]))
+    }
+
+    write_file("bad", image)
+    _ = cartridge.decode(image) catch damage {
+      for command in readers { expect run_command(command) == refused("bad: {damage}") }
+      return
+    }
+
+    for command in ["list bad", "shares bad"] { expect run_command(command).exit_code == 0 }
   })
 }
 

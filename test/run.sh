@@ -59,6 +59,15 @@ truncate -s 17M wide/blank
 printf x > wide/small
 "$PROGRAM" pack wide cart | grep -F '17,825,793 bytes packed'
 
+# Its data is checked in several parts, and damage in any of them is found.
+for at in 100 2097300 17825700; do
+  cp cart damaged
+  printf '!' | dd of=damaged bs=1 seek=$at conv=notrunc 2> /dev/null
+  expect_refusal 'checksum is wrong' list damaged
+  expect_refusal 'checksum is wrong' shares damaged
+done
+"$PROGRAM" list cart | grep -F '17,825,793 bytes packed'
+
 # This has enough files to be extracted on all cores.
 mkdir -p many/a/b blank_folder
 for i in $(seq 100); do
