@@ -80,12 +80,18 @@ pub fn pair_lines(groups: Groups, pairs: [Pair], previews: [u64]) -> List<u8> {
 
 pub fn shares_of(packed: Cartridge, chosen: Int, at_least: Threshold, write: fn([u8])) {
   var line = List<u8>()
-  sharing.each_partner(packed.directory, chosen, at_least, (other, span) => {
+  entry = packed.directory.entry(chosen)
+  for partner in sharing.partners(packed.directory, chosen, at_least) {
+    other = packed.directory.entry(partner)
     line.clear()
-    preview = packed.data[span.start..].load_le64_padded()
-    add_share(edit line, packed.directory.entry(chosen), other, preview)
+    add_share(
+      edit line,
+      entry,
+      other,
+      packed.data[max(entry.start, other.start)..].load_le64_padded(),
+    )
     write(line)
-  })
+  }
 }
 
 const hex_digits = "0123456789abcdef"

@@ -27,19 +27,20 @@ test "every pair that shares enough is found once, and no other" (
 
   image = samples.encode(entries, [0; 12])
   directory = cartridge.decode(image).directory
-  var expected = List<(Text, Text, Int)>(), partners = List<(Text, Text, Int)>()
+  var expected = List<(Text, Text, Int)>(), found = List<(Text, Text, Int)>()
   for i, a in entries {
     for b in entries {
       size = plain_shared_size(a, b)
       if a.name != b.name and size >= at_least { expected.push((name_of(a), name_of(b), size)) }
     }
 
-    each_partner(directory, i, at_least, (b, span) => {
-      partners.push((name_of(a), name_of(b), span.size()))
-    })
+    for other in partners(directory, i, at_least) {
+      span = shared_span(a, entries[other]) else panic("no span")
+      found.push((name_of(a), name_of(entries[other]), span.size()))
+    }
   }
 
-  expect partners == expected
+  expect found == expected
 
   // Twins share all of their bytes with each other, and whatever their first one shares.
   groups = Groups(directory, at_least)

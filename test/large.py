@@ -65,11 +65,36 @@ def read_cartridge(image):
     names_start = 16 + 12 * count
     names = image[names_start : names_start + names_size]
     data = image[names_start + names_size : -4]
-    assets, name_start = {}, 0
+    places, name_start = {}, 0
     for start, size, name_end in struct.iter_unpack("<III", image[16:names_start]):
-        assets[names[name_start:name_end].decode()] = data[start : start + size]
+        places[names[name_start:name_end].decode()] = (start, start + size)
         name_start = name_end
-    return assets, len(data)
+    return places, data
+
+
+def plain_report(places, data):
+    """Returns the lines of the full report, in no particular order."""
+
+    def count(size):
+        return "1 byte" if size == 1 else f"{size:,} bytes"
+
+    twins = {}
+    for name, (start, end) in places.items():
+        if start < end:
+            twins.setdefault((start, end), []).append(name)
+
+    lines, still_open = [], []
+    for (start, end), names in sorted(twins.items(), key=lambda item: (item[0][0], -item[0][1])):
+        if len(names) > 1:
+            lines.append(f"{' = '.join(names)}: identical, {count(end - start)}")
+        still_open = [earlier for earlier in still_open if earlier[2] > start]
+        for other, other_start, other_end in still_open:
+            size, offset = min(end, other_end) - start, start - other_start
+            preview = data[start : start + min(size, 8)].hex() + ("..." if size > 8 else "")
+            stretches = f"{other}[{offset}..{offset + size}] = {names[0]}[0..{size}]"
+            lines.append(f"{stretches}: {count(size)}, {preview}")
+        still_open.append((names[0], start, end))
+    return lines
 
 
 def read_file(path):
@@ -98,15 +123,18 @@ for shape in [noise, windows, two_letters, padded, blank, repeats, game]:
     summary, seconds = run("pack", "assets", "cart")
     print(f"{shape.__name__}: {seconds:.2f} s, {summary.decode().strip()}")
     assert seconds < MAX_SECONDS
-    found, data_size = read_cartridge(read_file("cart"))
-    assert found == assets
-    assert data_size <= sum(map(len, contents))
-    assert best_size in (None, data_size)
+    places, data = read_cartridge(read_file("cart"))
+    assert {name: data[start:end] for name, (start, end) in places.items()} == assets
+    assert len(data) <= sum(map(len, contents))
+    assert best_size in (None, len(data))
 
     report, seconds = run("shares", "cart")
     print(f"  shares: {seconds:.2f} s, {len(report.splitlines())} lines")
     assert seconds < MAX_SECONDS
+    assert sorted(report.decode().splitlines()) == sorted(plain_report(places, data))
 
-assert len(run("list", "cart")[0].splitlines()) == COUNT + 2
+assert run("list", "cart")[0].decode().splitlines()[1:-1] == [
+    f"{start:10} {end - start:10}  {name}" for name, (start, end) in places.items()
+]
 print(f"extract: {run('extract', 'cart', 'copy')[1]:.2f} s")
 assert all(read_file(f"copy/{name}") == asset for name, asset in assets.items())
