@@ -1,6 +1,9 @@
 // Turns named assets into a cartridge, and reads it back before anyone can save it.
 
+part proofs/builder
+
 import crc
+import io
 import parallel
 import ./asset_folder { Assets }
 import ./asset_name
@@ -13,9 +16,37 @@ pub data BadName { name: Text }
 // A cartridge that borrows its data from the assets. Its checksum is made as it's written.
 pub type Image { head: List<u8>, data: PackedData }
 
+// All of the file that the image is saved as.
+pub spec fn Image.file(self) -> [u8] { @body() + crc.crc32_of(0, @body()).le_bytes() }
+
+spec fn Image.body(self) -> [u8] { @head + @data.joined }
+
+// It's a good cartridge of exactly these assets, and its data is no longer than they are.
+pub spec fn is_cartridge_of(file: [u8], assets: Assets) -> Bool {
+  cartridge.is_good(file)
+    and cartridge.count_of(file) == assets.names.count() == assets.contents.count()
+    and cartridge.data_of(file).size <= assets.contents.bytes.size
+    and every i in 0..assets.names.count() {
+      cartridge.name_of(file, i) == assets.names.at(i)
+        and cartridge.asset_of(file, i) == assets.contents.at(i)
+    }
+}
+
+// The decoder accepts such a file, and gives back each asset under its name.
+pub proof fn reads_back(file: [u8], assets: Assets) {
+  require is_cartridge_of(file, assets)
+
+  claim cartridge.decode(file) returns packed
+    and packed.directory.count == assets.names.count()
+    and every i in 0..assets.names.count() {
+      packed.directory.entry(i).name == assets.names.at(i)
+        and packed.contents(i) == assets.contents.at(i)
+    }
+}
+
 // The names have to be in rising order.
 pub fn build(assets: Assets) -> Image fails BadName | TooLarge {
-  claim if succeeds { is_faithful(result, assets) }
+  claim if succeeds { is_cartridge_of(result.file(), assets) }
 
   (names, contents) = (assets.names, assets.contents)
   are_plain = asset_name.is_plain(names.bytes)
@@ -37,10 +68,14 @@ pub fn Image.directory(self) -> Directory fails Damaged {
   cartridge.decode_head(@head, @head.size + @data.size() + cartridge.checksum_size)
 }
 
-// Whether the image is a cartridge of exactly these assets, whose data is no longer than they are.
 fn is_faithful(image: Image, assets: Assets) -> Bool {
+  claim if result { is_cartridge_of(image.file(), assets) }
+
   directory = image.directory() catch _ { return false }
-  if directory.count != assets.names.count() { return false }
+  if directory.count != assets.names.count() or directory.count != assets.contents.count() {
+    return false
+  }
+
   if directory.data_size != image.data.size() { return false }
   reads_back = parallel.filled_by(directory.count, i => {
     entry = directory.entry(i)
@@ -49,19 +84,62 @@ fn is_faithful(image: Image, assets: Assets) -> Bool {
       and image.data.has_at(entry.start, assets.contents.at(i))
   })
 
-  not reads_back.has(false) and directory.data_size <= assets.contents.bytes.size
+  proof file_has_parts(image)
+  proof cartridge.head_decides(image.file(), image.head)
+  prove directory.is_from(image.file())
+  if reads_back.has(false) { return false }
+  prove every i in 0..directory.count {
+    reads_back[i]
+      and cartridge.name_of(image.file(), i) == assets.names.at(i)
+      and cartridge.asset_of(image.file(), i) == assets.contents.at(i)
+  }
+
+  directory.data_size <= assets.contents.bytes.size
 }
 
 const bytes_per_write = 256 << 10
 
+pub fn Image.save(self, path: Path) {
+  claim before io.save(to, bytes, _) { to == path and bytes == @file() }
+
+  io.save_with(path, add => @write(add)) catch io.Error { reason: :invalid, .. } {
+    // A device can only be saved to whole.
+    io.save(path, @bytes())
+  }
+}
+
+// This collects what `write` passes on. That can't depend on who takes it, so the claim covers a
+// file that's saved in parts too.
+fn Image.bytes(self, part_size: Size = bytes_per_write) -> List<u8> {
+  require part_size > 0
+
+  claim result == @file()
+
+  var whole = List<u8>()
+  @write(part => {
+    invariant whole.size <= @body().size and whole == @body()[..whole.size]
+
+    whole.extend(part)
+  }, part_size)
+
+  whole
+}
+
 // Passes the cartridge's bytes to `add`, a part at a time.
-pub fn Image.write<E>(self, add: fn([u8]) fails E, part_size: Size = bytes_per_write) {
+inline fn Image.write<E>(self, add: fn([u8]) fails E, part_size: Size = bytes_per_write) {
+  require part_size > 0
+
   add(@head)
-  var checksum = crc.crc32(0, @head)
-  for from in 0..Int(@data.size()) by part_size {
+  var checksum = crc.crc32(0, @head), from = 0
+  while from < @data.size() {
+    invariant 0 <= from <= @data.size()
+    invariant checksum == crc.crc32_of(0, @head + @data.joined[..from])
+
     part = @data.bytes(from, min(from + part_size, @data.size()))
+    proof checksum_goes_on(@head, @data.joined, from, from + part.size)
     checksum = crc.crc32(checksum, part)
     add(part)
+    from += part.size
   }
 
   add(checksum.le_bytes())

@@ -16,8 +16,7 @@ test "any assets can be built and read back" (contents: List<List<u8>>, part_siz
     contents: samples.byte_strings_of(contents),
   }
 
-  var image = List<u8>()
-  build(named).write(part => image.extend(part), 1 + Int(part_size))
+  image = build(named).bytes(1 + Int(part_size))
   decoded = cartridge.decode(image)
   expect List.filled_by(decoded.directory.count, i => copy decoded.contents(i)) == contents
   expect image

@@ -7,6 +7,10 @@ pub type ByteStrings {
   pub readonly bytes: List<u8> = [],  // The strings, end to end.
   pub readonly ends: List<u32> = [],  // Where each of them ends.
 } where bytes.size <= max_total_size
+  claim (@ends.last() else 0) == @bytes.size
+  claim every j in 0..@ends.size {
+    @ends[j] <= @bytes.size and every i in 0..j { @ends[i] <= @ends[j] }
+  }
 
 // The strings would have more than `max_total_size` bytes.
 pub data TooLarge {}
@@ -53,6 +57,14 @@ pub fn ByteStrings.push_joined(edit self, first: [u8], second: [u8]) fails TooLa
 
 pub fn ByteStrings.extend(edit self, more: ByteStrings) fails TooLarge {
   if @bytes.size + more.bytes.size > max_total_size { fail TooLarge {} }
-  for end in more.ends { @ends.push(u32(@bytes.size) + end) }
+  for i, end in more.ends {
+    invariant @ends.size == old @ends.size + i and @ends[..old @ends.size] == old @ends
+    invariant every k in old @ends.size..@ends.size {
+      @ends[k] == @bytes.size + more.ends[k - old @ends.size]
+    }
+
+    @ends.push(u32(@bytes.size) + end)
+  }
+
   @bytes.extend(more.bytes)
 }

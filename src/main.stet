@@ -39,19 +39,23 @@ type Refusal { message: Text }
 const too_large = "the assets and their cartridge each have to be under 4 GiB"
 
 fn pack(folder: Path, out: Path) {
+  // What's saved is a cartridge of the assets that were read.
+  claim before builder.Image.save(image, to) {
+    to == out and any asset_folder.read(from) returned assets {
+      from == folder and builder.is_cartridge_of(image.file(), assets)
+    }
+  }
+
+  claim if succeeds { builder.Image.save returned _ }
+  claim never uses files except [files.read, builder.Image.save]
+
   if io.is_within(out, folder) {
     fail Refusal { message: "{out}: the cartridge can't be inside the folder that's being packed" }
   }
 
   assets = asset_folder.read(folder)
   image = builder.build(assets)
-  io.save_with(out, add => image.write(add)) catch io.Error { reason: :invalid, .. } {
-    // A device can only be saved to whole.
-    var whole = List<u8>()
-    image.write(part => whole.extend(part))
-    io.save(out, whole)
-  }
-
+  image.save(out)
   Console.print(report.summary(image.directory()))
 }
 

@@ -59,6 +59,7 @@ fn lay_out(strings: Strings, arrangement: Arrangement) -> Packing {
     while step is some(join) {
       extent = strings.extents[join.next]
       starts[join.next] = data.size() - join.overlap
+      if extent.start + extent.size > assets.bytes.size { panic("a string is part of the assets") }
       data.add(extent.start + join.overlap, extent.size - join.overlap)
       step = arrangement.chains.joins[join.next]
     }
