@@ -1,7 +1,6 @@
 // Sorts the assets by their bytes, and drops each one that another begins with, which includes
 // duplicates and empty ones. The rest of the packer knows the remaining *strings* by their numbers.
 
-import parallel
 import ./byte_strings { ByteStrings }
 import ./sorting
 
@@ -34,12 +33,7 @@ pub inline fn Strings.is_source(self, asset: Int) -> Bool {
 }
 
 pub fn Strings.new(assets: ByteStrings) -> Strings {
-  order = sorting.sorted_order(assets)
-  shared_with_next = parallel.filled_by(order.size, rank => {
-    next = order.get(rank + 1) else return u32(0)
-    u32(assets.at(order[rank]).common_prefix(assets.at(next)).size)
-  })
-
+  sorting.Sorted { order, shared_with_next } = take sorting.sort(assets)
   var extents = List<Extent>(), shared = List<u32>(), string_of = List.filled(order.size, u32(0))
   extents.reserve_exact(order.size)
   shared.reserve_exact(order.size)
