@@ -2,7 +2,8 @@
 // binary search. The hash only narrows the search, so a collision costs time and changes no answer.
 
 import parallel
-import ./strings { Extent, Strings }
+import ./sorting { begin_alike }
+import ./strings { Extent, Strings, agree }
 
 // A *window* is a stretch of 1, 2, 4 or more bytes, and its *level* is that power of two.
 pub type Level = Int where 0 <= it < level_count
@@ -72,15 +73,63 @@ pub inline fn prefetch_window(text: [u8], start: Int, width: Int) {
   text.prefetch(start + width - 1)
 }
 
-pub type Lookup { text: [u8], width: Int, pub readonly members: List<Member>, slots: List<Slot> }
+pub type Lookup {
+  text: [u8],
+  width: Int,
+  pub readonly members: List<Member>,
+  slots: List<Slot>,
+  pub readonly all: ProofOnly<List<List<u8>>>,  // The bytes of all the strings, wanted or not.
+}
+  claim every member in @members {
+    member.string < @all.size and member.extent.holds(@text, @all[member.string])
+  }
+  claim every slot in @slots {
+    slot.end - slot.first == @members.size
+      or are_alike(@all, @members, slot.first, slot.end, @width)
+  }
+
+// The members at `first..end` all begin with the same `size` bytes.
+spec fn are_alike(all: [List<u8>], members: [Member], first: Int, end: Int, size: Int) -> Bool {
+  require every member in members { member.string < all.size }
+
+  0 <= first and end <= members.size and every at in first + 1..end {
+    begin_alike(all[members[first].string], all[members[at].string], size)
+  }
+}
+
+pub spec fn Lookup.agrees(self, member: Int, query: [u8]) -> Bool {
+  0 <= member < @members.size and agree(@all[@members[member].string], query)
+}
 
 // Holds the strings that are wanted, all of which have to be as long as the level's window.
 pub fn Lookup.new(strings: Strings, level: Level, is_wanted: fn(Int) -> Bool) -> Lookup {
   from strings
 
+  claim result.all == strings.all
+
   width = width_of(level)
+  spec all = strings.all
   var members = List<Member>(), firsts = List<u32>(), shared = u32(0)
   for string, extent in strings.extents {
+    invariant every member in members {
+      member.string < string and member.extent == strings.extents[member.string]
+    }
+
+    invariant shared == 0
+      or (members.size > 0
+        and firsts.size > 0
+        and begin_alike(all[members[members.size - 1].string], all[string - 1], shared))
+    invariant every first in firsts { first < members.size }
+    invariant every i, first in firsts {
+      are_alike(
+        all,
+        members,
+        first,
+        if i + 1 < firsts.size { firsts[i + 1] } else { members.size },
+        width,
+      )
+    }
+
     shared = min(shared, strings.shared[string])
     if not is_wanted(string) { continue }
     if shared < width { firsts.push(u32(members.size)) }
@@ -102,9 +151,13 @@ pub fn Lookup.new(strings: Strings, level: Level, is_wanted: fn(Int) -> Bool) ->
     width,
     members,
     slots: List.filled(2 * firsts.size + max_probes, Slot {}),
+    all: strings.all,
   }
 
+  spec wanted = lookup.members
   for i, hash in hashes {
+    invariant lookup.all == all and lookup.members == wanted and lookup.width == width
+
     if hashes.get(i + prefetch_distance) is some(ahead) { lookup.prefetch(ahead) }
     at = lookup.find_slot(hash) else continue
     count = u32(lookup.members.size)
@@ -139,13 +192,14 @@ type Range { first: Int, end: Int, known: Int }
 
 // Returns a range that has every member whose first window has this hash.
 inline fn Lookup.candidates(self, hash: u32) -> Range {
+  claim result.known == 0 or are_alike(@all, @members, result.first, result.end, result.known)
+
   at = @find_slot(hash) else return Range { first: 0, end: @members.size, known: 0 }
   slot = @slots[at]
   known = if slot.end - slot.first == @members.size { 0 } else { @width }
   Range { first: slot.first, end: slot.end, known }
 }
 
-// Two strings *agree* if one begins with the other.
 type Comparison = before | agrees | after
 
 inline fn Lookup.compare(
@@ -155,6 +209,11 @@ inline fn Lookup.compare(
   from: Int,
   edit budget: Budget,
 ) -> Comparison {
+  claim if succeeds and result is :agrees {
+    0 <= member < @members.size
+      and if begin_alike(@all[@members[member].string], query, from) { @agrees(member, query) }
+  }
+
   (bytes, wanted) = (@members[member].extent.of(@text)[from..], query[from..])
   common = bytes.common_prefix(wanted).size
   budget.spend(8 + common / 16)
@@ -164,12 +223,24 @@ inline fn Lookup.compare(
 
 // Returns a member that agrees with the query, whose first window has this hash.
 pub inline fn Lookup.find(self, hash: u32, query: [u8], edit budget: Budget) -> Int? {
+  claim if succeeds and result is some(found) { @agrees(found, query) }
+
   @find_in(@candidates(hash), query, edit budget)
 }
 
 inline fn Lookup.find_in(self, range: Range, query: [u8], edit budget: Budget) -> Int? {
+  proved require range.first >= 0
+
+  claim if succeeds and result is some(found) {
+    range.first <= found < range.end
+      and @agrees(found, query)
+      and begin_alike(@all[@members[found].string], query, range.known)
+  }
+
   var low = range.first, high = range.end
   while low < high {
+    invariant range.first <= low and high <= range.end
+
     middle = (low + high) / 2
     match @compare(middle, query, range.known, edit budget) {
       :before => low = middle + 1
@@ -189,22 +260,45 @@ inline fn Lookup.find_in(self, range: Range, query: [u8], edit budget: Budget) -
 
 // Like `find`, but returns the first and the last of the members that agree.
 pub fn Lookup.find_all(self, hash: u32, query: [u8], edit budget: Budget) -> (Int, Int)? {
+  claim if succeeds and result is some((first, last)) {
+    @agrees(first, query) and @agrees(last, query)
+  }
+
   range = @candidates(hash)
   found = try @find_in(range, query, edit budget)
-  first =
-    furthest(found, range.first, at => @compare(at, query, range.known, edit budget) is :agrees)
-  last =
-    furthest(found, range.end - 1, at => @compare(at, query, range.known, edit budget) is :agrees)
+  first = @furthest(found, range.first, query, range.known, edit budget)
+  last = @furthest(found, range.end - 1, query, range.known, edit budget)
   (first, last)
 }
 
 // Starts from a member that agrees, and returns the one nearest to `limit` that does too.
-inline fn furthest<E>(found: Int, limit: Int, agrees: fn(Int) -> Bool fails E) -> Int {
-  if found == limit or agrees(limit) { return limit }
+inline fn Lookup.furthest(
+  self,
+  found: Int,
+  limit: Int,
+  query: [u8],
+  known: Int,
+  edit budget: Budget,
+) -> Int {
+  proved require @agrees(found, query)
+  proved require known == 0 or every at in min(found, limit)..max(found, limit) + 1 {
+    0 <= at < @members.size and begin_alike(@all[@members[at].string], query, known)
+  }
+
+  claim if succeeds { @agrees(result, query) }
+
+  if found == limit or @compare(limit, query, known, edit budget) is :agrees { return limit }
   var inside = found, outside = limit
   while (outside - inside).abs() > 1 {
+    invariant @agrees(inside, query)
+    invariant found <= inside <= outside <= limit or limit <= outside <= inside <= found
+
     middle = (inside + outside) / 2
-    if agrees(middle) { inside = middle } else { outside = middle }
+    if @compare(middle, query, known, edit budget) is :agrees {
+      inside = middle
+    } else {
+      outside = middle
+    }
   }
 
   inside
