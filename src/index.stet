@@ -97,6 +97,20 @@ pub fn Index.strings_from(self, id: NodeId) -> (Int, Int) { (@nodes[id].first, @
 // A place in a longer string.
 pub data Inside { host: u32, offset: u32 }
 
+// The guest is really there.
+pub spec fn Inside.has(self, guest: Int, strings: [List<u8>]) -> Bool {
+  0 <= guest < strings.size
+    and @host < strings.size
+    and strings[guest].size < strings[@host].size
+    and appears_at(strings[@host], strings[guest], @offset)
+}
+
+pub spec fn are_true_hosts(hosts: [Inside?], strings: [List<u8>]) -> Bool {
+  hosts.size == strings.size and every guest, host in hosts {
+    if host is some(place) { place.has(guest, strings) }
+  }
+}
+
 // Returns, for each string, a place where it's found whole inside another, if there is one.
 //
 // Such a string is on the chain of links from the node where it ends in its host, so some node

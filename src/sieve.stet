@@ -10,10 +10,10 @@ import masks
 import parallel
 import cpu/simd
 import cpu/simd512
-import ./index { Inside }
+import ./index { Inside, are_true_hosts }
 import ./lookup {
-  Budget, Level, Lookup, hash_of, level_count, level_of, max_width, powers, prefetch_distance,
-  prefetch_window, width_of,
+  Budget, Level, Lookup, OverBudget, hash_of, level_count, level_of, max_width, powers,
+  prefetch_distance, prefetch_window, width_of,
 }
 import ./strings { Strings }
 
@@ -48,6 +48,8 @@ inline fn word_of(hash: u32, words: Size) -> u32 {
 inline fn shift_of(hash: u32) -> Int { Int(2 * (hash >> 28)) }
 
 fn Filter.new(strings: Strings, level: Level) -> Filter {
+  claim result.guests.all == strings.all
+
   width = width_of(level)
   guests = Lookup(strings, level, string => level_of(strings.extents[string].size) == level)
 
@@ -117,6 +119,8 @@ fn is_earlier(a: Inside, b: Inside) -> Bool { (a.offset, a.host) < (b.offset, b.
 pub fn sift(strings: Strings, edit budget: Budget, words_per_block: Int = block_words) -> Sifted {
   require 1 <= words_per_block <= block_words
 
+  claim if succeeds { are_true_hosts(result.hosts, strings.all) }
+
   filters = parallel.filled_by(level_count, level => Filter(strings, level))
   var marks = List.filled(strings.assets.bytes.size.ceil_div(64), u64(0))
   part_words = max(marks.size.ceil_div(max_parts), 4 * words_per_block).round_up(words_per_block)
@@ -124,24 +128,65 @@ pub fn sift(strings: Strings, edit budget: Budget, words_per_block: Int = block_
   bounds = List.filled_by(parts + 1, part => min(part * part_words, marks.size))
   share = budget.share(parts)
   found = parallel.map_parts(edit marks, bounds, (part, edit words) => {
-    var sifter = Sifter { strings, filters, budget: share }
-    for word in 0..words.size by words_per_block {
-      sifter.sift_block(64 * (bounds[part] + word), edit words[word..].first_items(words_per_block))
-    }
-
-    (take sifter.sightings, share.left - sifter.budget.left)
+    sift_part(strings, filters, 64 * bounds[part], edit words, share, words_per_block)
   })
 
+  for findings in found {
+    if findings.cost > share.left { fail OverBudget {} }
+    budget.spend(findings.cost)
+  }
+
+  Sifted { hosts: earliest_hosts(strings, found), marks }
+}
+
+// What one part of the assets had in it, and what that cost to find.
+type Findings { sightings: List<Sighting>, cost: Int }
+
+spec fn are_true(sightings: [Sighting], strings: [List<u8>]) -> Bool {
+  every seen in sightings { seen.place.has(seen.guest, strings) }
+}
+
+// Fills in the marks of the part that begins at `start`. If it costs more than the budget, it stops
+// there, unfinished.
+fn sift_part(
+  strings: Strings,
+  filters: [Filter],
+  start: Int,
+  edit marks: [u64],
+  budget: Budget,
+  words_per_block: Int,
+) -> Findings {
+  proved require every filter in filters { filter.guests.all == strings.all }
+
+  claim are_true(result.sightings, strings.all)
+
+  var sifter = Sifter { strings, filters, budget }
+  for word in 0..marks.size by words_per_block {
+    edit block = marks[word..].first_items(words_per_block)
+    sifter.sift_block(start + 64 * word, edit block) catch OverBudget(_) { break }
+  }
+
+  Findings { cost: budget.left - sifter.budget.left, sightings: take sifter.sightings }
+}
+
+fn earliest_hosts(strings: Strings, found: [Findings]) -> List<Inside?> {
+  proved require every findings in found { are_true(findings.sightings, strings.all) }
+
+  claim are_true_hosts(result, strings.all)
+
   var hosts = List<Inside?>.filled(strings.count(), none)
-  for (sightings, cost) in found {
-    budget.spend(cost)
-    for seen in sightings {
+  for findings in found {
+    invariant are_true_hosts(hosts, strings.all)
+
+    for seen in findings.sightings {
+      invariant are_true_hosts(hosts, strings.all)
+
       if hosts[seen.guest] is some(best) and is_earlier(best, seen.place) { continue }
       hosts[seen.guest] = seen.place
     }
   }
 
-  Sifted { hosts, marks }
+  hosts
 }
 
 // A block's last windows reach into the next, and the last row of hashes reads a row ahead.
@@ -162,9 +207,13 @@ type Sifter {
   active: [u64; block_words] = [0; block_words],  // It's marked, and its window is in one string.
   hits: [u64; block_words] = [0; block_words],    // A guest may begin there.
 }
+  claim every filter in @filters { filter.guests.all == @strings.all }
+  claim are_true(@sightings, @strings.all)
 
 // Fills in the marks of the block that begins at `start`.
 fn Sifter.sift_block(edit self, start: Int, edit marks: [u64]) {
+  claim @strings.all == old @strings.all
+
   assets = @strings.assets
   places = 64 * marks.size
   first_asset = assets.ends.partition_point(end => end <= start)
@@ -282,6 +331,8 @@ inline fn flags_of(cells: [u32], hash: u32) -> u32 {
 
 // Looks for the level's guests at each hit. No hit is in an asset before `first_asset`.
 fn Sifter.find_guests(edit self, start: Int, words: Int, level: Level, first_asset: Int) {
+  claim @strings.all == old @strings.all
+
   assets = @strings.assets
   filter = @filters[level]
   width = width_of(level)
@@ -307,14 +358,18 @@ fn Sifter.find_guests(edit self, start: Int, words: Int, level: Level, first_ass
 
       at = filter.guests.find(@hashes[place], rest, edit @budget) else continue
       guest = filter.guests.members[at]
-      if guest.extent.size > rest.size { continue }
       offset = u32(start + place - assets.start(asset))
+
+      // A string's first byte is never marked, so the offset is only tested for the proof's sake.
+      if guest.extent.size > rest.size or offset == 0 { continue }
       @record(guest.string, Inside { host: @strings.string_of[asset], offset })
     }
   }
 }
 
 fn Sifter.record(edit self, guest: u32, place: Inside) {
+  proved require place.has(guest, @strings.all)
+
   edit recent = @recent[guest % 1024]
   if edit @sightings.get(recent) is some(seen) and seen.guest == guest {
     if is_earlier(place, seen.place) { seen.place = place }

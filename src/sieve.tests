@@ -39,3 +39,14 @@ test "the sieve gives up when its budget is spent" {
   var budget = Budget { left: 0 }
   expect sift(Strings(all), edit budget) fails OverBudget {}
 }
+
+test "the sieve gives up when one part spends its share, though the whole budget isn't spent" {
+  // Only the first part has places where the guest may be.
+  host = concat(["h", "ab".bytes.repeat(100), List.filled(20_000, u8(0))])
+  all = samples.byte_strings_of([host, "ab".bytes.list()])
+  var plenty = Budget { left: 1 << 40 }
+  expect sift(Strings(all), edit plenty, 1).hosts[0] is not none
+
+  var budget = Budget { left: 2 * ((1 << 40) - plenty.left) }
+  expect sift(Strings(all), edit budget, 1) fails OverBudget {}
+}
