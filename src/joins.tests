@@ -11,7 +11,8 @@ test "the longest overlap wins a beginning, and the loser tries a shorter one" {
 }
 
 test "a chain is never closed into a ring" {
-  expect chains_of(["aba"]) == Chains { firsts: [0], joins: [none] }
+  alone = chains_of(["aba"])
+  expect alone.firsts == [0] and alone.joins == [none]
 
   chains = chains_of(["ab", "bc", "ca"])
   expect chains.firsts == [0] and chains.joins[2] is none
@@ -19,5 +20,5 @@ test "a chain is never closed into a ring" {
 
 test "a string that's left out isn't joined" {
   chains = join_greedily(Index(["ab".bytes, "bc".bytes]), [true, false])
-  expect chains == Chains { firsts: [0], joins: [none, none] }
+  expect chains.firsts == [0] and chains.joins == [none, none]
 }

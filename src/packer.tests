@@ -120,7 +120,10 @@ test "the order of the assets doesn't change the data" (words: List<List<Bit>>) 
 fn expect_same_arrangement(assets: [List<u8>]) {
   all = samples.byte_strings_of(assets)
   strings = Strings(all)
-  expect arrange_by_sieve(strings, 1 << 40) == arrange_by_index(strings)
+  (sieved, indexed) = (arrange_by_sieve(strings, 1 << 40), arrange_by_index(strings))
+  expect sieved.hosts == indexed.hosts
+  expect sieved.chains.firsts == indexed.chains.firsts
+  expect sieved.chains.joins == indexed.chains.joins
 }
 
 test "the sieve and the index arrange assets of every level alike" {

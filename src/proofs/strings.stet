@@ -14,7 +14,8 @@ spec fn sizes_of(assets: ByteStrings, count: Int) -> [Int] {
 pub proof fn agree_between(strings: Strings, first: Int, last: Int, query: [u8]) {
   spec all = strings.all
 
-  require 0 <= first <= last < all.size, agree(all[first], query), agree(all[last], query)
+  require 0 <= first < all.size, 0 <= last < all.size
+  require agree(all[first], query), agree(all[last], query)
 
   claim every between in first..last + 1 { agree(all[between], query) }
 
