@@ -5,7 +5,7 @@
 
 part proofs/joins
 
-import ./index { Index, NodeId, root }
+import ./index { Index, NodeId, is_ending, root }
 import ./strings { agree }
 
 // The string that comes next in a chain, and how many of its bytes are already there.
@@ -178,23 +178,21 @@ fn is_tried_first(a: OpenEnd, b: OpenEnd) -> Bool {
 
 // Joins the given strings of the index, none of which may be inside another.
 pub fn join_greedily(index: Index, is_included: [Bool]) -> Chains {
-  claim result.have_just(is_included)
+  proved require index.is_whole()
+
+  claim result.have_just(is_included) and are_true_joins(result.joins, index.all)
 
   var joiner = Joiner(is_included), open_ends = Heap<OpenEnd>()
   for string, leaf in index.leaves {
-    invariant every open in open_ends.items() {
-      open.string < is_included.size and is_included[open.string]
-    }
+    invariant every open in open_ends.items() { open.is_good(index, is_included) }
 
     if not is_included[string] { continue }
     open_ends.push(OpenEnd { string: u32(string), overlap: index.link(leaf) }, is_tried_first)
   }
 
   while open_ends.pop(is_tried_first) is some(open) and open.overlap != root {
-    invariant joiner.is_included == is_included
-    invariant every open in open_ends.items() {
-      open.string < is_included.size and is_included[open.string]
-    }
+    invariant joiner.is_included == is_included and are_true_joins(joiner.joins, index.all)
+    invariant every open in open_ends.items() { open.is_good(index, is_included) }
 
     (from, end) = index.strings_from(open.overlap)
     if not joiner.try_join(
