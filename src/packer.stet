@@ -1,13 +1,15 @@
 // Packs byte strings into one, by the greedy approach to the shortest common superstring.
 
+part proofs/packer
+
 import ./byte_strings { ByteStrings }
-import ./index { Index, Inside }
-import ./joins { Chains, Join }
+import ./index { Index, Inside, are_true_hosts }
+import ./joins { Chains, Join, are_true_joins }
 import ./lookup { Budget, OverBudget }
 import ./overlaps
 import ./packed_data { PackedData }
 import ./sieve
-import ./strings { Strings }
+import ./strings { Strings, agree }
 
 pub data Packing {
   data: PackedData,
@@ -15,15 +17,23 @@ pub data Packing {
 }
 
 pub fn pack(assets: ByteStrings) -> Packing {
-  tested claim result.data.size() <= assets.bytes.size
-  tested claim result.starts.size == assets.count()
-  tested claim every i in 0..assets.count() { result.data.has_at(result.starts[i], assets.at(i)) }
+  claim result.data.size() <= assets.bytes.size
+  claim result.starts.size == assets.count()
+  claim every i in 0..assets.count() { result.data.has_at(result.starts[i], assets.at(i)) }
 
   strings = Strings(assets)
   max_cost = max(assets.bytes.size * budget_per_byte, min_budget)
-  lay_out(strings, arrange_by_sieve(strings, max_cost) catch OverBudget(_) {
+  arrangement = arrange_by_sieve(strings, max_cost) catch OverBudget(_) {
     arrange_by_index(strings)
-  })
+  }
+
+  (data, starts) = lay_out(strings, arrangement)
+  Packing {
+    data,
+    starts: List.filled_by(assets.count(), asset => {
+      if assets.at(asset).is_empty() { u32(0) } else { starts[strings.string_of[asset]] }
+    }),
+  }
 }
 
 // The sieve usually takes a small part of the index's time and memory, but long repeats can make it
@@ -34,7 +44,15 @@ const min_budget = 1_000_000
 // Each string is inside another, or else in a chain.
 type Arrangement { hosts: List<Inside?>, chains: Chains }
 
+spec fn Arrangement.is_true(self, strings: [List<u8>]) -> Bool {
+  are_true_hosts(@hosts, strings)
+    and are_true_joins(@chains.joins, strings)
+    and @chains.have_just(@hosts.map(host => host is none))
+}
+
 fn arrange_by_sieve(strings: Strings, max_cost: Int) -> Arrangement fails OverBudget {
+  claim if succeeds { result.is_true(strings.all) }
+
   var budget = Budget { left: max_cost }
   sieve.Sifted { hosts, marks } = take sieve.sift(strings, edit budget)
   chains = overlaps.join_greedily(strings, marks, hosts.map(host => host is none), edit budget)
@@ -42,42 +60,109 @@ fn arrange_by_sieve(strings: Strings, max_cost: Int) -> Arrangement fails OverBu
 }
 
 fn arrange_by_index(strings: Strings) -> Arrangement {
+  claim result.is_true(strings.all)
+
   index = Index(strings.slices())
   hosts = index.find_hosts()
   chains = joins.join_greedily(index, hosts.map(host => host is none))
   Arrangement { hosts, chains }
 }
 
-fn lay_out(strings: Strings, arrangement: Arrangement) -> Packing {
+// Returns the data, and where each string begins in it.
+fn lay_out(strings: Strings, arrangement: Arrangement) -> (PackedData, List<u32>) {
   from strings
+  proved require arrangement.is_true(strings.all)
 
-  assets = strings.assets
-  var data = PackedData(assets.bytes, strings.count())
+  claim result.0.joined.size <= strings.assets.bytes.size and result.1.size == strings.all.size
+  claim every i, start in result.1 { appears_at(result.0.joined, strings.all[i], start) }
+
   var starts = List.filled(strings.count(), u32(0))
-  for first in arrangement.chains.firsts {
+  data = lay_chains(strings, arrangement, edit starts)
+  place_guests(strings, arrangement.hosts, data, edit starts)
+  (data, starts)
+}
+
+fn lay_chains(strings: Strings, arrangement: Arrangement, edit starts: [u32]) -> PackedData {
+  from strings
+  spec all = strings.all
+  proved require arrangement.is_true(all) and starts.size == all.size
+
+  claim result.joined.size <= strings.assets.bytes.size
+  claim every i, host in arrangement.hosts {
+    if host is none { appears_at(result.joined, all[i], starts[i]) }
+  }
+
+  chains = arrangement.chains
+  var data = PackedData(strings.assets.bytes, strings.count())
+  spec var left = all.map(string => string.size)  // What each string may still add to the data.
+  for number, first in chains.firsts {
+    invariant data.assets == strings.assets.bytes and are_laid(all, left, data.joined, starts)
+    invariant data.joined.size + left.sum() <= strings.assets.bytes.size
+    invariant every i, spot in chains.spots {
+      if arrangement.hosts[i] is none {
+        (left[i] == 0) == (number == chains.firsts.size or spot.first < chains.firsts[number])
+      }
+    }
+
     var step: Join? = Join { next: first, overlap: 0 }
     while step is some(join) {
+      invariant data.assets == strings.assets.bytes and are_laid(all, left, data.joined, starts)
+      invariant data.joined.size + left.sum() <= strings.assets.bytes.size
+      invariant if step is some(due) {
+        due.next < all.size
+          and arrangement.hosts[due.next] is none
+          and chains.spots[due.next].first == first
+          and due.overlap <= data.joined.size
+          and agree(all[due.next], data.joined[data.joined.size - due.overlap..])
+      }
+
+      invariant every i, spot in chains.spots {
+        if arrangement.hosts[i] is none {
+          (left[i] == 0)
+            == if spot.first == first and step is some(due) {
+              spot.rank < chains.spots[due.next].rank
+            } else {
+              spot.first <= first
+            }
+        }
+      }
+
       extent = strings.extents[join.next]
       starts[join.next] = data.size() - join.overlap
-      if extent.start + extent.size > assets.bytes.size { panic("a string is part of the assets") }
       data.add(extent.start + join.overlap, extent.size - join.overlap)
-      step = arrangement.chains.joins[join.next]
+      prove appears_at(data.joined, all[join.next], data.joined.size - extent.size)
+      spec left[join.next] = 0
+      step = chains.joins[join.next]
     }
   }
 
-  // A host may be inside another in turn. It's longer than its guest, so it's placed first.
+  data
+}
+
+// A host may be inside another in turn. It's longer than its guest, so it's placed first.
+fn place_guests(strings: Strings, hosts: [Inside?], data: PackedData, edit starts: [u32]) {
+  spec all = strings.all
+  proved require are_true_hosts(hosts, all) and starts.size == all.size
+  proved require every i, host in hosts {
+    if host is none { appears_at(data.joined, all[i], starts[i]) }
+  }
+
+  claim every i, start in starts { appears_at(data.joined, all[i], start) }
+
   var guests = List<(Int, Inside)>()
-  for guest, host in arrangement.hosts {
+  for guest, host in hosts {
+    invariant lists_guests(guests, hosts[..guest])
+
     if host is some(place) { guests.push((guest, place)) }
   }
 
   guests.sort_by_int(((guest, _)) => -Int(strings.extents[guest].size))
-  for (guest, place) in guests { starts[guest] = starts[place.host] + place.offset }
+  prove lists_guests(guests, hosts)
+  for done, (guest, place) in guests {
+    invariant every i, start in starts {
+      appears_at(data.joined, all[i], start) or any k in done..guests.size { guests[k].0 == i }
+    }
 
-  Packing {
-    data,
-    starts: List.filled_by(assets.count(), asset => {
-      if assets.at(asset).is_empty() { u32(0) } else { starts[strings.string_of[asset]] }
-    }),
+    starts[guest] = starts[place.host] + place.offset
   }
 }
