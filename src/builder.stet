@@ -7,6 +7,7 @@ import io
 import parallel
 import ./asset_folder { Assets }
 import ./asset_name
+import ./byte_strings { ByteStrings }
 import ./cartridge { Damaged, Directory, TooLarge }
 import ./packed_data { PackedData }
 import ./packer
@@ -48,9 +49,23 @@ pub proof fn reads_back(file: [u8], assets: Assets) {
 pub fn build(assets: Assets) -> Image fails BadName | TooLarge {
   claim if succeeds { is_cartridge_of(result.file(), assets) }
 
+  image = assemble(assets)
+
+  // Nothing proves that a folder's names are read in order, or that the machine does as it's told.
+  if not is_faithful(image, assets) { panic("the packer made a wrong cartridge") }
+  image
+}
+
+fn assemble(assets: Assets) -> Image fails BadName | TooLarge {
+  claim (fails BadName(_))
+    == any i in 0..assets.names.count() { not asset_name.is_valid(assets.names.at(i)) }
+  claim if succeeds and are_rising(assets.names) { is_cartridge_of(result.file(), assets) }
+
   (names, contents) = (assets.names, assets.contents)
   are_plain = asset_name.is_plain(names.bytes)
   for i in 0..names.count() {
+    invariant every done in 0..i { asset_name.is_valid(names.at(done)) }
+
     name = names.at(i)
     proof asset_name.cut_is_plain(names.bytes, names.start(i), names.ends[i])
     if not asset_name.is_valid_cut(name, are_plain) { fail BadName { name: names.text_at(i) } }
@@ -60,8 +75,12 @@ pub fn build(assets: Assets) -> Image fails BadName | TooLarge {
   sizes = List.filled_by(contents.count(), i => u32(contents.at(i).size))
   head = cartridge.encode_head(starts, sizes, names.ends, names.bytes, data.size())
   image = Image { head, data }
-  if not is_faithful(image, assets) { panic("the packer made a wrong cartridge") }
+  proof if are_rising(names) { holds_assets(image, assets, starts, sizes) }
   image
+}
+
+spec fn are_rising(names: ByteStrings) -> Bool {
+  every i in 1..names.count() { names.at(i - 1).less(names.at(i)) }
 }
 
 pub fn Image.directory(self) -> Directory fails Damaged {

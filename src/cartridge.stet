@@ -112,6 +112,11 @@ pub fn encode_head(
 ) -> List<u8> fails TooLarge {
   require sizes.size == starts.size, name_ends.size == starts.size
 
+  claim fails == (16 + 12 * starts.size + names.size + data_size + 4 > 0xffff_ffff)
+  claim if succeeds {
+    is_head_of(result, starts, sizes, name_ends, names, data_size)
+  }
+
   count = starts.size
   size = header_size + count * entry_size + names.size + data_size + checksum_size
   if size > max_size { fail TooLarge {} }
@@ -122,7 +127,11 @@ pub fn encode_head(
   head.put_le32(u32(size))
   head.put_le32(u32(count))
   head.put_le32(u32(names.size))
+  spec header = head
   for index in 0..count {
+    invariant head.size == 16 + 12 * index and head[..16] == header
+    invariant has_rows(head, index, starts, sizes, name_ends)
+
     head.put_le32(starts[index])
     head.put_le32(sizes[index])
     head.put_le32(name_ends[index])

@@ -98,3 +98,49 @@ pub proof fn head_decides(image: [u8], head: [u8]) {
       and is_good_head(head, image.size) == is_good_head(image, image.size)
   }
 }
+
+// The head of a cartridge with just these entries and names, and so much data.
+pub spec fn is_head_of(
+  head: [u8],
+  starts: [u32],
+  sizes: [u32],
+  name_ends: [u32],
+  names: [u8],
+  data_size: Int,
+) -> Bool {
+  head.size == 16 + 12 * starts.size + names.size
+    and head[..4] == "OCP1"
+    and head.load_le32(4) == head.size + data_size + 4
+    and head.load_le32(8) == starts.size
+    and head.load_le32(12) == names.size
+    and has_rows(head, starts.size, starts, sizes, name_ends)
+    and head[16 + 12 * starts.size..] == names
+}
+
+spec fn has_rows(head: [u8], count: Int, starts: [u32], sizes: [u32], name_ends: [u32]) -> Bool {
+  count <= starts.size and starts.size == sizes.size == name_ends.size and every i in 0..count {
+    number_at(head, 16 + 12 * i) == starts[i]
+      and number_at(head, 20 + 12 * i) == sizes[i]
+      and number_at(head, 24 + 12 * i) == name_ends[i]
+  }
+}
+
+pub proof fn head_reads_back(
+  head: [u8],
+  starts: [u32],
+  sizes: [u32],
+  name_ends: [u32],
+  names: [u8],
+  data_size: Int,
+) {
+  require is_head_of(head, starts, sizes, name_ends, names, data_size)
+
+  claim count_of(head) == starts.size and data_start_of(head) == head.size
+  claim names_of(head) == names and rows_of(head).size == 12 * starts.size
+  claim every i in 0..starts.size {
+    start_in(rows_of(head), i) == starts[i]
+      and size_in(rows_of(head), i) == sizes[i]
+      and number_at(rows_of(head), 12 * i + 8) == name_ends[i]
+      and name_start_in(rows_of(head), i) == if i == 0 { 0 } else { name_ends[i - 1] }
+  }
+}

@@ -20,3 +20,26 @@ proof fn checksum_goes_on(head: [u8], data: [u8], from: Int, to: Int) {
   crc.crc32_of_concatenation(0, head + data[..from], data[from..to])
   prove head + data[..from] + data[from..to] == head + data[..to]
 }
+
+proof fn holds_assets(image: Image, assets: Assets, starts: [u32], sizes: [u32]) {
+  spec names = assets.names
+  spec contents = assets.contents
+  spec data = image.data.joined
+
+  require cartridge.is_head_of(image.head, starts, sizes, names.ends, names.bytes, data.size)
+  require are_rising(names), every i in 0..names.count() { asset_name.is_valid(names.at(i)) }
+  require starts.size == contents.count(), data.size <= contents.bytes.size
+  require every i in 0..contents.count() {
+    sizes[i] == contents.at(i).size and appears_at(data, contents.at(i), starts[i])
+  }
+
+  claim is_cartridge_of(image.file(), assets)
+
+  file = image.file()
+  file_has_parts(image)
+  cartridge.head_decides(file, image.head)
+  cartridge.head_reads_back(image.head, starts, sizes, names.ends, names.bytes, data.size)
+  prove cartridge.data_of(file) == data
+  prove every i in 0..names.count() { cartridge.name_of(image.head, i) == names.at(i) }
+  prove cartridge.is_good_head(image.head, file.size)
+}
