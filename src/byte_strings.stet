@@ -36,7 +36,13 @@ pub inline fn ByteStrings.start(self, index: Int) -> u32 {
   if index == 0 { 0 } else { @ends[index - 1] }
 }
 
-pub inline fn ByteStrings.at(self, index: Int) -> [u8] { @bytes[@start(index)..@ends[index]] }
+pub inline fn ByteStrings.at(self, index: Int) -> [u8] {
+  require 0 <= index < @count()
+
+  claim never panics
+
+  @bytes[@start(index)..@ends[index]]
+}
 
 // For strings that were added as text.
 pub inline fn ByteStrings.text_at(self, index: Int) -> Str {
@@ -49,6 +55,12 @@ pub fn ByteStrings.push(edit self, string: [u8]) fails TooLarge { @push_joined("
 
 // Adds one string, which is made of two parts.
 pub fn ByteStrings.push_joined(edit self, first: [u8], second: [u8]) fails TooLarge {
+  claim if succeeds {
+    @count() == old @count() + 1
+      and @at(old @count()) == first + second
+      and every i in 0..old @count() { @at(i) == (old self).at(i) }
+  }
+
   if @bytes.size + first.size + second.size > max_total_size { fail TooLarge {} }
   @bytes.extend(first)
   @bytes.extend(second)
@@ -56,6 +68,12 @@ pub fn ByteStrings.push_joined(edit self, first: [u8], second: [u8]) fails TooLa
 }
 
 pub fn ByteStrings.extend(edit self, more: ByteStrings) fails TooLarge {
+  claim if succeeds {
+    @count() == old @count() + more.count()
+      and (every i in 0..old @count() { @at(i) == (old self).at(i) })
+      and every i in 0..more.count() { @at(old @count() + i) == more.at(i) }
+  }
+
   if @bytes.size + more.bytes.size > max_total_size { fail TooLarge {} }
   for i, end in more.ends {
     invariant @ends.size == old @ends.size + i and @ends[..old @ends.size] == old @ends
