@@ -39,11 +39,8 @@ pub proof fn valid_stays_inside(name: [u8]) {
   claim stays_inside(name)
   claim name.size > 0 and name[name.size - 1] != '/'
 
-  unfold is_valid(name)
   odd_parts_by_place(name)
   printable_has_no_zero(name)
-  prove not is_odd_part_at(name, 0) and not is_odd_part_at(name, name.size)
-  prove every at in 0..name.size { not is_odd_part_at(name, at) and not steps_up_at(name, at) }
 }
 
 pub fn is_valid_name(name: Str) -> Bool {
@@ -82,12 +79,6 @@ pub simd fn is_plain(text: [u8]) -> Bool {
   }
 
   odd == 0
-}
-
-pub proof fn cut_is_plain(text: [u8], from: Int, to: Int) {
-  require 0 <= from <= to <= text.size
-
-  claim if is_plain_text(text) { is_plain_text(text[from..to]) }
 }
 
 // Like `is_valid_name`, for a name that's cut from a text which is known to be plain or not.

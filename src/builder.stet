@@ -64,10 +64,7 @@ fn assemble(assets: Assets) -> Image fails BadName | TooLarge {
   (names, contents) = (assets.names, assets.contents)
   are_plain = asset_name.is_plain(names.bytes)
   for i in 0..names.count() {
-    invariant every done in 0..i { asset_name.is_valid(names.at(done)) }
-
     name = names.at(i)
-    proof asset_name.cut_is_plain(names.bytes, names.start(i), names.ends[i])
     if not asset_name.is_valid_cut(name, are_plain) { fail BadName { name: names.text_at(i) } }
   }
 
@@ -105,13 +102,7 @@ fn is_faithful(image: Image, assets: Assets) -> Bool {
 
   proof file_has_parts(image)
   proof cartridge.head_decides(image.file(), image.head)
-  prove directory.is_from(image.file())
   if reads_back.has(false) { return false }
-  prove every i in 0..directory.count {
-    reads_back[i]
-      and cartridge.name_of(image.file(), i) == assets.names.at(i)
-      and cartridge.asset_of(image.file(), i) == assets.contents.at(i)
-  }
 
   directory.data_size <= assets.contents.bytes.size
 }
@@ -151,11 +142,11 @@ inline fn Image.write<E>(self, add: fn([u8]) fails E, part_size: Size = bytes_pe
   add(@head)
   var checksum = crc.crc32(0, @head), from = 0
   while from < @data.size() {
+    // The checksum is of all that has been passed on.
     invariant 0 <= from <= @data.size()
-    invariant checksum == crc.crc32_of(0, @head + @data.joined[..from])
+      and checksum == crc.crc32_of(0, @head + @data.joined[..from])
 
     part = @data.bytes(from, min(from + part_size, @data.size()))
-    proof checksum_goes_on(@head, @data.joined, from, from + part.size)
     checksum = crc.crc32(checksum, part)
     add(part)
     from += part.size

@@ -75,14 +75,7 @@ pub fn ByteStrings.extend(edit self, more: ByteStrings) fails TooLarge {
   }
 
   if @bytes.size + more.bytes.size > max_total_size { fail TooLarge {} }
-  for i, end in more.ends {
-    invariant @ends.size == old @ends.size + i and @ends[..old @ends.size] == old @ends
-    invariant every k in old @ends.size..@ends.size {
-      @ends[k] == @bytes.size + more.ends[k - old @ends.size]
-    }
-
-    @ends.push(u32(@bytes.size) + end)
-  }
+  for end in more.ends { @ends.push(u32(@bytes.size) + end) }
 
   @bytes.extend(more.bytes)
 }

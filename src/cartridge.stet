@@ -184,8 +184,6 @@ pub fn decode_head(head: [u8], image_size: Size) -> Directory fails Damaged {
   names = head[names_start..data_start]
   data_size = image_size - checksum_size - data_start
 
-  prove rows == rows_of(head) and names == names_of(head)
-
   are_plain = asset_name.is_plain(names)
   var previous = names[..0], name_start = u32(0)
   for index in 0..count {
@@ -198,8 +196,6 @@ pub fn decode_head(head: [u8], image_size: Size) -> Directory fails Damaged {
     name_end = rows.load_le32(at + 8)
     name = names.slice(name_start, name_end) else fail :bad_name(index)
     prove name == name_in(rows, index, names)
-    proof asset_name.cut_is_plain(names, name_start, name_end)
-    proof if asset_name.is_valid(name) { asset_name.valid_stays_inside(name) }
     if not asset_name.is_valid_cut(name, are_plain) or not previous.less(name) {
       fail :bad_name(index)
     }

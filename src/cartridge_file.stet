@@ -90,8 +90,6 @@ pub fn CartridgeFile.directory(self) -> Directory fails Damaged {
       succeeds == cartridge.is_good_head(contents, contents.size)
         and if succeeds { result.is_from(contents) }
     }
-  } by {
-    cartridge.head_decides(contents, @head)
   }
 
   cartridge.decode_head(@head, @size)
@@ -151,12 +149,6 @@ pub fn CartridgeFile.check_data(
     }
 
     part = checked else fail Damaged.truncated
-    prove every contents: List<u8> {
-      if @still_has(contents) {
-        part.checksum
-          == crc.crc32_of(0, contents[@head.size + bounds[i]..@head.size + bounds[i + 1]])
-      }
-    }
 
     whole = checksum.join(whole, part.checksum, bounds[i + 1] - bounds[i])
     prove every contents: List<u8> {
@@ -170,7 +162,6 @@ pub fn CartridgeFile.check_data(
     previews.extend(part.previews)
   }
 
-  prove bounds[parts.size] == data_size
   var stored = [u8(0); 4]
   @read(@size - 4, edit stored)
   if stored.load_le32(0) != whole { fail Damaged.bad_checksum }
@@ -190,25 +181,10 @@ fn CartridgeFile.check_part(self, from: Int, to: Int, starts: [u32], read_size: 
   var next = starts.partition_point(start => start < from)
   var at = from
   while at < to {
-    invariant from <= at <= to
-    invariant buffer.size == min(read_size, to - from) + 8
-    invariant every contents: List<u8> {
-      if @still_has(contents) {
-        part.checksum == crc.crc32_of(0, contents[@head.size + from..@head.size + at])
-      }
-    }
-
     size = min(read_size, to - at)
     edit bytes = buffer.first_items(min(size + 8, @size - @head.size - at))
     @read(@head.size + at, edit bytes) catch Damaged(_) { return none }
     part.checksum = crc.crc32(part.checksum, bytes[..size])
-    prove every contents: List<u8> {
-      if @still_has(contents) {
-        part.checksum == crc.crc32_of(0, contents[@head.size + from..@head.size + at + size])
-      }
-    } by {
-      checksum.continues(contents, @head.size + from, @head.size + at, @head.size + at + size)
-    }
 
     while starts.get(next) is some(start) and start < at + size {
       part.previews.push(bytes[start - at..].load_le64_padded())

@@ -14,7 +14,6 @@ pub fn join(first: u32, second: u32, second_size: Size) -> u32 {
   claim result == joined(first, second, second_size)
 
   var shifted = first, factor = one >> 8
-  proof one_moves_down(8)
   for bit in 0..u64(second_size).bit_width() {
     invariant factor == times_x(one, 8 * (1 << bit))
     invariant shifted == times_x(first, 8 * (second_size % (1 << bit)))
@@ -46,14 +45,11 @@ pub proof fn joined_is_whole(bytes: [u8], middle: Int, end: Int) {
 }
 
 // A checksum can also be carried on from one stretch to the next.
-pub proof fn continues(bytes: [u8], from: Int, middle: Int, to: Int) {
+proof fn continues(bytes: [u8], from: Int, middle: Int, to: Int) {
   require 0 <= from <= middle <= to <= bytes.size
 
   claim crc.crc32_of(crc.crc32_of(0, bytes[from..middle]), bytes[middle..to])
     == crc.crc32_of(0, bytes[from..to])
-
-  crc.crc32_of_concatenation(0, bytes[from..middle], bytes[middle..to])
-  prove bytes[from..middle] + bytes[middle..to] == bytes[from..to]
 }
 
 fn multiply(a: u32, b: u32) -> u32 {

@@ -6,8 +6,6 @@
 // a large cartridge it adds only the folders. All the cores then fill them, while another thread
 // keeps the disk busy.
 
-part proofs/extraction
-
 import cores
 import file_details
 import file_trees { TreeWriter }
@@ -112,13 +110,10 @@ fn plan(packed: Cartridge, max_files: Int) -> (List<Job>, List<Int>) {
 
   var jobs = List<Job>(), left_over = List<Int>(), last_folder = "".bytes
   for index in 0..packed.directory.count {
-    invariant every i in 0..index { is_planned(i, jobs, left_over) }
-    invariant every job in jobs { job.is_in_one_folder(packed) }
     invariant if jobs.last() is some(job) {
       job.from < job.to and last_folder == folder_of(packed, job.from)
     }
 
-    spec (earlier_jobs, earlier_left_over) = (jobs, left_over)
     path = packed.directory.entry(index).name
     name_start = (path.find_last('/') else -1) + 1
     if index == 0 or path[name_start] == '.' {
@@ -132,8 +127,6 @@ fn plan(packed: Cartridge, max_files: Int) -> (List<Job>, List<Int>) {
       jobs.push(Job { from: index, to: index + 1 })
       last_folder = path[..name_start]
     }
-
-    proof plan_grows(index, earlier_jobs, earlier_left_over, jobs, left_over)
   }
 
   (jobs, left_over)

@@ -65,8 +65,6 @@ pub fn Index.new(strings: [[u8]]) -> Index {
 
   var level_start = 0
   while level_start < index.nodes.size {
-    invariant index.is_of(strings) and 0 <= level_start <= index.nodes.size
-    invariant index.has_children(level_start) and index.has_levels()
     invariant every id, bytes in index.spelled {
       if id < level_start {
         bytes.size < index.level_starts.size
@@ -79,9 +77,6 @@ pub fn Index.new(strings: [[u8]]) -> Index {
     level_end = index.nodes.size
     index.level_starts.push(u32(level_start))
     for parent in level_start..level_end {
-      invariant index.is_of(strings) and level_end <= index.nodes.size
-      invariant index.has_children(parent) and index.has_levels()
-      invariant index.level_starts.size == length + 1
       invariant every id, bytes in index.spelled {
         if id < level_start {
           bytes.size < length
@@ -202,8 +197,6 @@ pub fn Index.find_hosts(self) -> List<Inside?> {
 
   var hosts = List<Inside?>.filled(@leaves.size, none)
   for id, node in @nodes {
-    invariant are_true_hosts(hosts, @all)
-
     if node.link == root { continue }
     guest = @nodes[node.link].first
     if @leaves[guest] == node.link and hosts[guest] is none {

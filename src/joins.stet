@@ -98,11 +98,6 @@ inline fn first_from(edit skip_to: [u32], from: u32) -> u32 {
 
   var at = from
   while skip_to[at] != at {
-    invariant at >= from and skip_to.size == old skip_to.size
-    invariant every string, next in skip_to {
-      next >= string and (next == string) == ((old skip_to)[string] == string)
-    }
-
     skip_to[at] = skip_to[skip_to[at]]
     at = skip_to[at]
   }
@@ -151,16 +146,7 @@ pub fn Joiner.into_chains(take self) -> Chains {
 
   var firsts = List<u32>()
   for string in 0..@joins.size {
-    invariant every j in 0..firsts.size {
-      every i in 0..j { firsts[i] < firsts[j] }
-    }
-
     invariant every first in firsts { first < string and @begins_chain(first) }
-    invariant every done in 0..string {
-      if @begins_chain(done) {
-        any first in firsts { first == done }
-      }
-    }
 
     if @begins_chain(string) { firsts.push(u32(string)) }
   }
@@ -184,8 +170,6 @@ pub fn join_greedily(index: Index, is_included: [Bool]) -> Chains {
 
   var joiner = Joiner(is_included), open_ends = Heap<OpenEnd>()
   for string, leaf in index.leaves {
-    invariant every open in open_ends.items() { open.is_good(index, is_included) }
-
     if not is_included[string] { continue }
     open_ends.push(OpenEnd { string: u32(string), overlap: index.link(leaf) }, is_tried_first)
   }

@@ -119,15 +119,9 @@ pub fn Lookup.new(strings: Strings, level: Level, is_wanted: fn(Int) -> Bool) ->
       or (members.size > 0
         and firsts.size > 0
         and begin_alike(all[members[members.size - 1].string], all[string - 1], shared))
-    invariant every first in firsts { first < members.size }
     invariant every i, first in firsts {
-      are_alike(
-        all,
-        members,
-        first,
-        if i + 1 < firsts.size { firsts[i + 1] } else { members.size },
-        width,
-      )
+      end = if i + 1 < firsts.size { Int(firsts[i + 1]) } else { members.size }
+      are_alike(all, members, first, end, width)
     }
 
     shared = min(shared, strings.shared[string])
@@ -154,10 +148,7 @@ pub fn Lookup.new(strings: Strings, level: Level, is_wanted: fn(Int) -> Bool) ->
     all: strings.all,
   }
 
-  spec wanted = lookup.members
   for i, hash in hashes {
-    invariant lookup.all == all and lookup.members == wanted and lookup.width == width
-
     if hashes.get(i + prefetch_distance) is some(ahead) { lookup.prefetch(ahead) }
     at = lookup.find_slot(hash) else continue
     count = u32(lookup.members.size)
@@ -290,7 +281,6 @@ inline fn Lookup.furthest(
   if found == limit or @compare(limit, query, known, edit budget) is :agrees { return limit }
   var inside = found, outside = limit
   while (outside - inside).abs() > 1 {
-    invariant @agrees(inside, query)
     invariant found <= inside <= outside <= limit or limit <= outside <= inside <= found
 
     middle = (inside + outside) / 2

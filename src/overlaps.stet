@@ -45,18 +45,10 @@ pub fn join_greedily(
 
   var joiner = Joiner(is_included), is_open = copy is_included
   for level in reverse 0..level_count {
-    invariant joiner.is_included == is_included and are_true_joins(joiner.joins, strings.all)
-    invariant is_open.size == is_included.size
-    invariant every string in 0..is_open.size {
-      if is_open[string] { is_included[string] }
-    }
-
     width = width_of(level)
     too_long = if level == level_count - 1 { u32.max_value() } else { u32(2 * width) }
     var seeking = List<Offer>()
     for string, extent in strings.extents {
-      invariant are_good(seeking, strings.all, is_included)
-
       if is_open[string] and extent.size > width {
         seeking.push(Offer { string: u32(string), size: min(extent.size, too_long) })
       }
@@ -70,8 +62,6 @@ pub fn join_greedily(
     search = Search { strings, marks, level, beginnings }
     var waiting = Map<u32, List<Offer>>(), sizes = Heap<u32>()
     loop {
-      invariant joiner.is_included == is_included and are_true_joins(joiner.joins, strings.all)
-      invariant is_open.size == is_included.size
       invariant every string in 0..is_open.size {
         if is_open[string] { is_included[string] }
       }
@@ -81,8 +71,6 @@ pub fn join_greedily(
 
       search.renew(edit seeking, edit budget)
       for offer in seeking {
-        invariant every _, offers in waiting { are_good(offers, strings.all, is_included) }
-
         if offer.size == 0 { continue }
         edit same_size = waiting.get_or_insert(offer.size, [])
         if same_size.is_empty() { sizes.push(offer.size, is_longer) }
@@ -114,13 +102,6 @@ fn settle(strings: Strings, edit offers: List<Offer>, edit joiner: Joiner, edit 
   // The overlap whose bytes sort last goes first, and then the string whose bytes sort first.
   offers.sort_by_int(offer => offer.string - offer.from * strings.count())
   offers.retain(offer => {
-    invariant joiner.is_included == old joiner.is_included and are_true_joins(joiner.joins, all)
-    invariant every string in 0..is_open.size {
-      if is_open[string] and not (old is_open)[string] {
-        string < joiner.is_included.size and joiner.is_included[string]
-      }
-    }
-
     is_joined = joiner.try_join(offer.string, offer.from, offer.end, () => offer.size)
     is_open[offer.string] = not is_joined
     not is_joined
@@ -136,11 +117,7 @@ fn Search.renew(self, edit offers: [Offer], edit budget: Budget) fails OverBudge
   parts = (offers.size / strings_per_part).clamp(1, max_parts)
   share = budget.share(parts)
   bounds = List.filled_by(parts + 1, part => part * offers.size / parts)
-  costs = parallel.map_parts(edit offers, bounds, (_, edit part) => {
-    invariant @are_renewed(offers, old offers)
-
-    @renew_part(edit part, share)
-  })
+  costs = parallel.map_parts(edit offers, bounds, (_, edit part) => @renew_part(edit part, share))
 
   if costs.any(cost => cost > share.left) { fail OverBudget {} }
   budget.spend(cost_of_round + costs.sum())
@@ -158,8 +135,6 @@ fn Search.renew_part(self, edit offers: [Offer], budget: Budget) -> Int {
 
   var own = copy budget
   for i in 0..offers.size {
-    invariant @are_renewed(offers, old offers)
-
     if offers.get(i + prefetch_distance) is some(ahead) { @prefetch(ahead) }
     next = @next_offer(offers[i], edit own) catch OverBudget(_) { break }
     offers[i] = next else Offer { string: offers[i].string, size: 0 }

@@ -90,7 +90,6 @@ pub fn PackedData.bytes(self, from: Int, to: Int) -> List<u8> {
   bytes.reserve_exact(to - from)
   while place.at < to {
     invariant from <= place.at <= to and (place.at == to or @has_place(place))
-    invariant bytes == @joined[from..place.at]
 
     bytes.extend(@next_part(edit place, to))
   }

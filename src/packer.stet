@@ -96,8 +96,10 @@ fn lay_chains(strings: Strings, arrangement: Arrangement, edit starts: [u32]) ->
   var data = PackedData(strings.assets.bytes, strings.count())
   spec var left = all.map(string => string.size)  // What each string may still add to the data.
   for number, first in chains.firsts {
-    invariant data.assets == strings.assets.bytes and are_laid(all, left, data.joined, starts)
+    // No string adds more than its size, and none is added twice.
     invariant data.joined.size + left.sum() <= strings.assets.bytes.size
+
+    // The chains before this one have been laid.
     invariant every i, spot in chains.spots {
       if arrangement.hosts[i] is none {
         (left[i] == 0) == (number == chains.firsts.size or spot.first < chains.firsts[number])
@@ -130,6 +132,8 @@ fn lay_chains(strings: Strings, arrangement: Arrangement, edit starts: [u32]) ->
       extent = strings.extents[join.next]
       starts[join.next] = data.size() - join.overlap
       data.add(extent.start + join.overlap, extent.size - join.overlap)
+
+      // The data ended with the string's first bytes, so now it ends with all of it.
       prove appears_at(data.joined, all[join.next], data.joined.size - extent.size)
       spec left[join.next] = 0
       step = chains.joins[join.next]
@@ -157,8 +161,8 @@ fn place_guests(strings: Strings, hosts: [Inside?], data: PackedData, edit start
   }
 
   guests.sort_by_int(((guest, _)) => -Int(strings.extents[guest].size))
-  prove lists_guests(guests, hosts)
   for done, (guest, place) in guests {
+    // Each string is placed, or still to come. None that's to come is longer than this guest.
     invariant every i, start in starts {
       appears_at(data.joined, all[i], start) or any k in done..guests.size { guests[k].0 == i }
     }

@@ -99,12 +99,7 @@ pub fn Groups.new(directory: Directory, at_least: Threshold) -> Groups {
   var groups = Groups { directory, at_least, members: [], bounds: [0], starts: [], sizes: [] }
   var from = 0
   while from < keys.size {
-    invariant 0 <= from <= keys.size and keys.size == sorted.size
-    invariant every k in from..keys.size { keys[k] == sorted[k] }
-    invariant identical(groups.directory, directory) and groups.at_least == at_least
     invariant every k in 0..from { groups.members.has(asset_in(sorted[k])) }
-    invariant from == keys.size
-      or every member in groups.members { directory.start_of(member) < rank_in(sorted[from]) }
 
     start = rank_in(keys[from])
     var to = from + 1
@@ -114,7 +109,6 @@ pub fn Groups.new(directory: Directory, at_least: Threshold) -> Groups {
       to += 1
     }
 
-    prove keys[from..to] == sorted[from..to]
     groups.add_all(start, edit keys[from..to])
     from = to
   }
@@ -147,9 +141,6 @@ inline fn keys_by_start(directory: Directory, at_least: Threshold) -> List<u64> 
     }
 
     invariant are_distinct(keys)
-    invariant every i in 0..index {
-      if directory.size_of(i) >= at_least { keys.has(key_of(u32(directory.start_of(i)), i)) }
-    }
 
     entry = directory.entry(index)
     if entry.size >= at_least { keys.push(key_of(entry.start, index)) }
@@ -165,7 +156,6 @@ inline fn sort_keys(edit keys: [u64]) {
   claim are_rising(keys) and every key: u64 { keys.has(key) == (old keys).has(key) }
 
   if keys.size > 1 { numbers.sort_u64s(edit keys) }
-  proof sorted_keys_rise(old keys, keys)
 }
 
 // Adds the groups that have one start. Their keys get flipped sizes in its place.
@@ -184,9 +174,6 @@ inline fn Groups.add_all(edit self, start: u32, edit keys: [u64]) {
 
   spec directory = @directory
   for i in 0..keys.size {
-    invariant every k in 0..i { keys[k] == size_key(directory, asset_in((old keys)[k])) }
-    invariant every k in i..keys.size { keys[k] == (old keys)[k] }
-
     asset = asset_in(keys[i])
     keys[i] = key_of(~@directory.entry(asset).size, asset)
   }
@@ -197,10 +184,8 @@ inline fn Groups.add_all(edit self, start: u32, edit keys: [u64]) {
   sort_keys(edit keys)
   prove every key in keys { is_size_key(directory, key, start, @at_least) }
   for i, key in keys {
-    invariant identical(@directory, directory) and @at_least == old @at_least
     invariant @members == old @members + keys[..i].map(asset_in)
 
-    prove every k in 0..i { precedes(directory, asset_in(keys[k]), asset_in(key)) }
     @add(asset_in(key), start, ~rank_in(key))
   }
 }
@@ -295,12 +280,12 @@ pub fn Groups.pairs(self, edit next: Pair, limit: Int) -> List<Pair> {
   var pairs = List<Pair>()
   while pairs.size < limit and next.earlier < @count() {
     invariant next.earlier < next.later and not next.is_before(old next)
+
+    // The batch has just the pairs that have been passed and that share enough.
     invariant every pair: Pair {
       pairs.has(pair)
         == (@is_shared(pair) and not pair.is_before(old next) and pair.is_before(next))
     }
-
-    invariant every k in 1..pairs.size { pairs[k - 1].is_before(pairs[k]) }
 
     // If the later one starts too late to share enough, so do all the rest.
     end = Int(@starts[next.earlier]) + @sizes[next.earlier]

@@ -176,11 +176,7 @@ fn earliest_hosts(strings: Strings, found: [Findings]) -> List<Inside?> {
 
   var hosts = List<Inside?>.filled(strings.count(), none)
   for findings in found {
-    invariant are_true_hosts(hosts, strings.all)
-
     for seen in findings.sightings {
-      invariant are_true_hosts(hosts, strings.all)
-
       if hosts[seen.guest] is some(best) and is_earlier(best, seen.place) { continue }
       hosts[seen.guest] = seen.place
     }

@@ -75,7 +75,6 @@ pub fn Strings.new(assets: ByteStrings) -> Strings {
     invariant extents.size == all.size == shared.size
       and all.size <= rank
       and string_of.size == order.size
-    invariant every i in 0..all.size { all[i].size > 0 and extents[i].holds(assets.bytes, all[i]) }
     invariant every i in 1..all.size { parts_at(all[i - 1], all[i], shared[i]) }
     invariant if rank < order.size and all.size > 0 {
       parts_at(all[all.size - 1], assets.at(order[rank]), shared_with_last)

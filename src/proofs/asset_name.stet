@@ -15,22 +15,9 @@ proof fn odd_parts_by_place(name: [u8]) {
     == every at in 0..=name.size { not is_odd_part_at(name, at) }
 
   end = name.find_or_end('/')
-  first = name[..end]
-  prove is_odd_part_at(name, 0) == (first == "" or first == "." or first == "..")
-  prove every at in 1..=end { not is_odd_part_at(name, at) }
   if end < name.size {
     rest = name[end + 1..]
     odd_parts_by_place(rest)
-    prove name.parts('/') == [first] + rest.parts('/')
-    prove every at in 0..=rest.size {
-      is_odd_part_at(rest, at) == is_odd_part_at(name, at + end + 1)
-    }
-
-    prove every at in end + 1..=name.size {
-      is_odd_part_at(name, at) == is_odd_part_at(rest, at - end - 1)
-    }
-  } else {
-    prove name.parts('/') == [first]
   }
 }
 
@@ -41,10 +28,7 @@ proof fn printable_has_no_zero(text: [u8]) {
   claim every at in 0..text.size { text[at] != 0 }
 
   if text.size > 0 {
-    utf8_rest(text)
     rest = text[utf8_width(text[0])..]
-    prove utf8_chars(text) == [utf8_point(text, 0)] + utf8_chars(rest)
-    prove is_printable(utf8_point(text, 0))
     printable_has_no_zero(rest)
   }
 }
@@ -64,10 +48,5 @@ proof fn plain_is_valid(name: [u8]) {
 
   claim is_valid(name)
 
-  prove every at in 0..name.size { is_plain_at(name, at) and ' ' <= name[at] <= '~' }
-
-  utf8_ascii(name)
   ascii_is_printable(name)
-  prove every at in 1..=name.size { is_plain_at(name, at - 1) and not is_odd_part_at(name, at) }
-  odd_parts_by_place(name)
 }

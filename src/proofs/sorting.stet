@@ -39,6 +39,5 @@ proof fn earlier_is_less(sorted: Sorted, strings: ByteStrings, j: Int) {
     earlier_is_less(sorted, strings, j - 1)
     (a, b) = (sorted.order[j - 1], sorted.order[j])
     less_past(strings.at(a), strings.at(b), sorted.shared_with_next[j - 1])
-    prove is_less(strings, a, b)
   }
 }
