@@ -51,7 +51,7 @@ pub fn build(assets: Assets) -> Image fails BadName | TooLarge {
 
   image = assemble(assets)
 
-  // Nothing proves that a folder's names are read in order, or that the machine does as it's told.
+  // The proof needs the names to rise, and only this says that they were read in order.
   if not is_faithful(image, assets) { panic("the packer made a wrong cartridge") }
   image
 }
@@ -59,6 +59,10 @@ pub fn build(assets: Assets) -> Image fails BadName | TooLarge {
 fn assemble(assets: Assets) -> Image fails BadName | TooLarge {
   claim (fails BadName(_))
     == any i in 0..assets.names.count() { not asset_name.is_valid(assets.names.at(i)) }
+  claim if fails TooLarge(_) {
+    20 + 12 * assets.names.count() + assets.names.bytes.size + assets.contents.bytes.size >= 1 << 32
+  }
+
   claim if succeeds and are_rising(assets.names) { is_cartridge_of(result.file(), assets) }
 
   (names, contents) = (assets.names, assets.contents)
