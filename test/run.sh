@@ -34,6 +34,8 @@ for command in list shares; do
   "$PROGRAM" $command cart > expected
   cat cart | "$PROGRAM" $command /dev/stdin | cmp - expected
 done
+"$PROGRAM" pack game /dev/stdout | "$PROGRAM" cat /dev/stdin sprites/dragon > piped
+cmp piped game/sprites/dragon
 
 head -c 40 cart > short
 expect_refusal truncated list short
