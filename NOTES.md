@@ -27,6 +27,7 @@
 - `pack` takes every file below the folder, hidden ones too. It refuses a link or a special file, a
   name that isn't UTF-8 or has control characters, and a cartridge that would be inside the folder.
 - `pack` replaces an existing file at the cartridge's path. Empty folders, modes and times aren't kept.
+- `pack` prints no summary if the cartridge goes to standard output, as with `/dev/stdout`.
 - An empty asset is allowed. It lies at 0, and shares nothing.
 - The assets together, and the cartridge, each have to be under 4 GiB, as offsets have 32 bits.
 - A cartridge is also refused if it has bytes after its end, a wrong checksum, or names that are

@@ -53,10 +53,13 @@ fn pack(folder: Path, out: Path) {
     fail Refusal { message: "{out}: the cartridge can't be inside the folder that's being packed" }
   }
 
+  is_to_stdout = io.is_same_file(out, "/dev/stdout")
   assets = asset_folder.read(folder)
   image = builder.build(assets)
   image.save(out)
-  Console.print(report.summary(image.directory()))
+
+  // The summary mustn't become part of the cartridge.
+  if not is_to_stdout { Console.print(report.summary(image.directory())) }
 }
 
 // Lines are made in batches on all cores, while earlier batches are being written.
