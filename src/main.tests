@@ -221,3 +221,13 @@ test "pack finds files of any size, in order of their whole paths" with scenario
     }
   })
 }
+
+test "pack refuses what an interrupted extract has left in the folder" with scenarios {
+  with_tool(() => {
+    name = ".partial-tree-of-levels/tree/cave"
+    write_file("game/{name}", "half of a c")
+    expect run_command("pack game cart")
+      == refused("{name}: names that begin with .partial-tree-of- are for unfinished extracts")
+    expect read_file_bytes("cart") is none
+  })
+}
