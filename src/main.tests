@@ -231,3 +231,43 @@ test "pack refuses what an interrupted extract has left in the folder" with scen
     expect read_file_bytes("cart") is none
   })
 }
+
+// Parts of a path that some system or library treats specially, and some that only look like those.
+table OddPart | text: Str              | is_ordinary: Bool {
+  plain       | "a"                    | true
+  hidden      | ".a"                   | true
+  dots        | "..."                  | true
+  git         | ".git"                 | true
+  device      | "con"                  | true
+  backslash   | "..\\a"                | true
+  space       | "é "                   | true
+  near        | ".partial-tree-of"     | true
+  later       | "a.partial-tree-of-a"  | true
+  scratch     | ".partial-tree-of-a"   | false
+  own_scratch | ".partial-tree-of-out" | false
+  nameless    | ".partial-tree-of-"    | false
+  capitals    | ".Partial-Tree-OF-a"   | false
+}
+
+// Packs a folder with a file of this name. If that succeeds, extract has to give the file back.
+fn is_packed_and_given_back(name: Str) -> Bool {
+  write_file("odd/{name}", "x")
+  packing = run_command("pack odd cart")
+  if packing.exit_code != 0 {
+    expect packing.exit_code == 1 and read_file_bytes("cart") is none
+    return false
+  }
+
+  expect run_command("extract cart out") == CommandResult {}
+  expect read_file("out/{name}") == "x"
+  true
+}
+
+test "whatever pack takes, extract gives back" (folders: List<OddPart>, file: OddPart)
+    with scenarios {
+  with_tool(() => {
+    parts = folders.last_items(3) + [file]
+    expect is_packed_and_given_back(parts.map(part => part.text).join("/"))
+      == parts.all(part => part.is_ordinary)
+  })
+}
