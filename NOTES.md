@@ -15,6 +15,7 @@
 5. The report names the assets that share bytes, all of them and no others.
 6. Extracting never replaces a file of mine, or writes outside the folder that I named.
 7. Twenty thousand assets totalling a few megabytes pack in seconds, whatever their bytes are.
+8. `pack` only makes a cartridge that `extract` can give back.
 
 ## Other rules
 - Among overlaps of one length, the one whose bytes sort last is joined first. Then the left piece
@@ -33,8 +34,9 @@
 - A cartridge is also refused if it has bytes after its end, a wrong checksum, or names that are
   invalid, repeated or out of order.
 - `extract` needs a folder that's new or empty, inside one that exists, and it can't be named as `.`.
-  It refuses a cartridge with a name like its own scratch folder's, `.partial-tree-of-…`, whose
-  assets `cat` can still read.
+- An `extract` that's killed leaves a scratch folder, `.partial-tree-of-…`, beside its target. `pack`
+  refuses a file with such a name in its path, in capitals too. So does `extract`, in a cartridge
+  from elsewhere, whose assets `cat` can still read.
 - `extract` syncs the whole disk several times while it writes a cartridge of 256 assets or more,
   which also flushes what other programs have written there.
 - Assets share bytes only if they lie on the same bytes of the cartridge. Equal bytes in two places

@@ -7,7 +7,7 @@
 import cores
 import io
 import unix { FileInfo }
-import ./asset_name { stays_inside }
+import ./asset_name { is_scratch, stays_inside }
 import ./byte_strings { ByteStrings, TooLarge, max_total_size }
 import ./sorting
 
@@ -16,6 +16,9 @@ pub data Assets { names: ByteStrings, contents: ByteStrings }
 
 // A link or a special file. To pass over one would make a cartridge that lacks an asset.
 pub data NotPlain { path: Text }
+
+// A file that an unfinished extract has left, or one that's named so. It couldn't be extracted.
+pub data InScratch { name: Text }
 
 // How many bytes may be read, in one batch and in all.
 type Limits { batch: Int, total: Int }
@@ -41,6 +44,11 @@ fn survey(folder: io.Folder) -> ByteStrings {
     fail NotPlain { path: folder.name_of(entry.name) }
   }
 
+  if entries.first_where(entry => entry.name.split('/').any(part => is_scratch(part)))
+      is some(entry) {
+    fail InScratch { name: entry.name }
+  }
+
   ByteStrings.of(entries.map(entry => entry.name.bytes).sorted())
 }
 
@@ -48,7 +56,7 @@ fn survey(folder: io.Folder) -> ByteStrings {
 // that it sorts where its files belong.
 type Listing { names: ByteStrings, order: List<u32> }
 
-// Returns the names of the files, if the folders' own listings say that all of them are plain.
+// Returns the names of the files, if the folders' own listings show nothing unusual.
 fn list_quickly(top: io.Folder) -> ByteStrings {
   var listings = Map<Text, Listing>(), level: List<Text> = [""], count = 0, size = 0
   while not level.is_empty() {
@@ -85,6 +93,7 @@ fn list_folder(folder: io.Folder) -> Listing {
     if entries.is_empty() { break }
     for entry in entries {
       if entry.kind is not :file | :folder { fail folder.error("", :not_file) }
+      if is_scratch(entry.name) { fail folder.error("", :invalid) }
       slash = if entry.kind is :folder { "/" } else { "" }
       if entry.name.is_ascii() {
         names.push_joined(entry.name, slash)

@@ -92,3 +92,10 @@ pub inline fn is_valid_cut(name: [u8], is_from_plain: Bool) -> Bool {
   proof if is_from_plain and has_plain_ends { plain_is_valid(name) }
   (is_from_plain and has_plain_ends) or (name.utf8() is some(text) and is_valid_name(text))
 }
+
+// The library's tree writer names its scratch folder so, and won't write such a file or folder.
+pub const scratch_prefix = ".partial-tree-of-"
+
+pub fn is_scratch(part: [u8]) -> Bool {
+  part.first_items(scratch_prefix.size).equals_no_case_ascii(scratch_prefix)
+}

@@ -152,7 +152,7 @@ spec fn folder_of(packed: Cartridge, index: Int) -> [u8] {
 // After some crashes it lies deeper, and then this fails.
 fn open_unfinished_tree(to: Path) -> io.Folder {
   file_details.with_parent(to, (parent, name) => {
-    stage = parent.subfolder(".partial-tree-of-{name}")
+    stage = parent.subfolder("{asset_name.scratch_prefix}{name}")
     [only] = stage.list().filter(entry => entry.stat.kind is :folder) else fail Unusual {}
     if not stage.list_names(only.name).is_empty() { fail Unusual {} }
     stage.subfolder(only.name)

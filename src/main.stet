@@ -7,6 +7,7 @@ import io
 import printf
 import system { Stdout }
 import ./asset_folder
+import ./asset_name
 import ./builder
 import ./byte_strings
 import ./cartridge { Damaged, Directory }
@@ -175,6 +176,8 @@ fn main() -> u8 {
     message = match e {
       Refusal(refusal) => refusal.message
       asset_folder.NotPlain(odd) => "{odd.path}: it isn't a plain file or a folder"
+      asset_folder.InScratch(odd) =>
+        "{odd.name}: names that begin with {asset_name.scratch_prefix} are for unfinished extracts"
       builder.BadName(bad) => {
         name = printf.replace_control_chars(bad.name)
         "{name}: a name has to be UTF-8, with no control characters"

@@ -85,7 +85,14 @@ done
 [ "$(stat -c %a many_copy/a/1)" = "$(stat -c %a many/a/1)" ]
 expect_refusal exists extract cart many
 : > many/a/.partial-tree-of-x
+expect_refusal 'unfinished extracts' pack many cart
+
+# Another packer may still make such a cartridge.
+mv many/a/.partial-tree-of-x many/a/.partial-tree-oo-x
 "$PROGRAM" pack many cart
-expect_refusal .partial-tree-of-x extract cart refused
+python3 -c 'import sys, zlib
+body = open("cart", "rb").read()[:-4].replace(b"-oo-", b"-of-")
+sys.stdout.buffer.write(body + zlib.crc32(body).to_bytes(4, "little"))' > foreign
+expect_refusal .partial-tree-of-x extract foreign refused
 [ ! -e refused ]
 [ ! -e .partial-tree-of-refused ]
