@@ -271,3 +271,13 @@ test "whatever pack takes, extract gives back" (folders: List<OddPart>, file: Od
       == parts.all(part => part.is_ordinary)
   })
 }
+
+test "extract refuses a name that's nested too deeply, and cat still reads it" with scenarios {
+  with_tool(() => {
+    name = "d/".repeat(200) + "x"
+    write_file("deep", samples.encode([Entry { name, start: 0, size: 1 }], "!"))
+    expect run_command("extract deep out")
+      == refused("{"d/".repeat(128)}d: a path can have at most 128 parts")
+    expect run_command("cat deep {name}") == CommandResult { stdout: "!" }
+  })
+}
