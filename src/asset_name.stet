@@ -93,6 +93,12 @@ pub inline fn is_valid_cut(name: [u8], is_from_plain: Bool) -> Bool {
   (is_from_plain and has_plain_ends) or (name.utf8() is some(text) and is_valid_name(text))
 }
 
+// How many parts a path on the disk may have. It's the tree writer's own default. Without a limit,
+// a small cartridge could cost minutes and gigabytes, as each folder is reached from the top.
+pub const max_depth = 128
+
+pub fn is_too_deep(path: [u8]) -> Bool { path.count(byte => byte == '/') >= max_depth }
+
 // The library's tree writer names its scratch folder so, and won't write such a file or folder.
 pub const scratch_prefix = ".partial-tree-of-"
 

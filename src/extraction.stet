@@ -14,7 +14,7 @@ import system { Disk }
 import tasks
 import unix { FileControl }
 import ./asset_folder { split_path, with_subfolder }
-import ./asset_name { stays_inside }
+import ./asset_name { is_too_deep, stays_inside }
 import ./cartridge { Cartridge }
 
 // With fewer files than this, threads would gain nothing.
@@ -36,6 +36,12 @@ pub fn extract(packed: Cartridge, to: Path, min_parallel: Int = min_parallel_fil
   claim before TreeWriter.add_folder(_, name, _) { stays_inside(name) }
   claim before with_subfolder(_, path, _) { stays_inside(path) }
   claim before create_file(_, name, _) { stays_inside(name) and not name.has('/') }
+
+  // Nothing is made for a cartridge that has a name too deep to make cheaply.
+  claim before file_trees.save_tree_with(_, _, _) {
+    every i in 0..packed.directory.count { not is_too_deep(packed.directory.name_of(i)) }
+  }
+
   claim never uses files except [
     files.read,
     file_trees.save_tree_with,

@@ -281,3 +281,10 @@ test "extract refuses a name that's nested too deeply, and cat still reads it" w
     expect run_command("cat deep {name}") == CommandResult { stdout: "!" }
   })
 }
+
+test "pack and extract take paths of up to 128 parts, and no more" with scenarios {
+  with_tool(() => {
+    depth = each(127, 128, 129, 130)
+    expect is_packed_and_given_back("d/".repeat(depth - 1) + "x") == (depth <= 128)
+  })
+}
