@@ -34,6 +34,8 @@
 - A cartridge is also refused if it has bytes after its end, a wrong checksum, or names that are
   invalid, repeated or out of order.
 - `extract` needs a folder that's new or empty, inside one that exists, and it can't be named as `.`.
+- `pack` and `extract` refuse a path of more than 128 parts, as `a/b/c` has three. The other
+  commands read a cartridge that has one.
 - An `extract` that's killed leaves a scratch folder, `.partial-tree-of-…`, beside its target. `pack`
   refuses a file with such a name in its path, in capitals too. So does `extract`, in a cartridge
   from elsewhere, whose assets `cat` can still read.

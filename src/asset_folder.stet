@@ -7,7 +7,7 @@
 import cores
 import io
 import unix { FileInfo }
-import ./asset_name { is_scratch, stays_inside }
+import ./asset_name { TooDeep, is_scratch, is_too_deep, stays_inside }
 import ./byte_strings { ByteStrings, TooLarge, max_total_size }
 import ./sorting
 
@@ -38,7 +38,12 @@ pub fn read(path: Path) -> Assets {
 
 // Returns the names of the files, unless they can't all be packed.
 fn survey(folder: io.Folder) -> ByteStrings {
-  entries = folder.walk(enter: _ => true).filter(entry => entry.stat.kind is not :folder)
+  all = folder.walk(enter: path => not is_too_deep(path))
+  if all.first_where(entry => is_too_deep(entry.name)) is some(entry) {
+    fail TooDeep { path: entry.name }
+  }
+
+  entries = all.filter(entry => entry.stat.kind is not :folder)
   if entries.sum(entry => i128(entry.stat.size)) > max_total_size { fail TooLarge {} }
   if entries.first_where(entry => entry.stat.kind is not :file) is some(entry) {
     fail NotPlain { path: folder.name_of(entry.name) }
@@ -60,6 +65,7 @@ type Listing { names: ByteStrings, order: List<u32> }
 fn list_quickly(top: io.Folder) -> ByteStrings {
   var listings = Map<Text, Listing>(), level: List<Text> = [""], count = 0, size = 0
   while not level.is_empty() {
+    if is_too_deep(level[0]) { fail top.error(level[0], :invalid) }
     found =
       cores.map(level, prefix => { with_subfolder(top, prefix.trim_suffix("/"), list_folder) })
 
@@ -106,7 +112,7 @@ fn list_folder(folder: io.Folder) -> Listing {
   Listing { order: sorting.sorted_order(names), names }
 }
 
-// It's as deep as the folders are, and the system limits the length of a path.
+// It's as deep as the folders are, which `list_quickly` limits.
 fn add_files(edit names: ByteStrings, listings: Map<Text, Listing>, prefix: Str) {
   listing = listings.get(prefix) else panic("every subfolder was listed")
   for at in listing.order {

@@ -97,6 +97,9 @@ pub inline fn is_valid_cut(name: [u8], is_from_plain: Bool) -> Bool {
 // a small cartridge could cost minutes and gigabytes, as each folder is reached from the top.
 pub const max_depth = 128
 
+// The path is given as far as its first part that's too deep.
+pub data TooDeep { path: Text }
+
 pub fn is_too_deep(path: [u8]) -> Bool { path.count(byte => byte == '/') >= max_depth }
 
 // The library's tree writer names its scratch folder so, and won't write such a file or folder.

@@ -14,7 +14,7 @@ import system { Disk }
 import tasks
 import unix { FileControl }
 import ./asset_folder { split_path, with_subfolder }
-import ./asset_name { is_too_deep, stays_inside }
+import ./asset_name { TooDeep, is_too_deep, max_depth, stays_inside }
 import ./cartridge { Cartridge }
 
 // With fewer files than this, threads would gain nothing.
@@ -24,7 +24,7 @@ const options = system.TreeOptions {
   max_total_bytes: Size.largest(),
   max_entries: Size.largest(),
   max_name_bytes: Size.largest(),
-  max_depth: Size.largest(),
+  max_depth,
   mode: 0o666,
   allow_empty_target: true,
 }
@@ -51,6 +51,13 @@ pub fn extract(packed: Cartridge, to: Path, min_parallel: Int = min_parallel_fil
     open_unfinished_tree,
     keep_syncing,
   ]
+
+  for index in 0..packed.directory.count {
+    if is_too_deep(packed.directory.entry(index).name) {
+      parts = name_of(packed, index).split('/').list()
+      fail TooDeep { path: parts[..=max_depth].join("/") }
+    }
+  }
 
   if packed.directory.count < min_parallel { return extract_in_order(packed, to) }
 

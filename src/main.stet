@@ -178,6 +178,8 @@ fn main() -> u8 {
       asset_folder.NotPlain(odd) => "{odd.path}: it isn't a plain file or a folder"
       asset_folder.InScratch(odd) =>
         "{odd.name}: names that begin with {asset_name.scratch_prefix} are for unfinished extracts"
+      asset_name.TooDeep(deep) =>
+        "{deep.path}: a path can have at most {asset_name.max_depth} parts"
       builder.BadName(bad) => {
         name = printf.replace_control_chars(bad.name)
         "{name}: a name has to be UTF-8, with no control characters"
