@@ -40,6 +40,15 @@ cmp piped game/sprites/dragon
 head -c 40 cart > short
 expect_refusal truncated list short
 
+# A file that's larger than the memory is refused by its header. These are sparse, and take no room.
+cp cart padded
+truncate -s 500G padded disk_image
+for command in 'list %s' 'shares %s' 'shares %s x' 'cat %s x' 'extract %s unpacked'; do
+  expect_refusal "after the cartridge's end" $(printf "$command" padded)
+  expect_refusal "isn't a cartridge" $(printf "$command" disk_image)
+done
+rm padded disk_image
+
 ln -s sprites/dragon game/link
 expect_refusal "isn't a plain file" pack game cart
 rm game/link
