@@ -140,6 +140,9 @@ fn run(command: Command) {
     }
   }
 
+  // No file or stream is read whole past the size of the largest cartridge.
+  claim before io.read(_, max_bytes) { max_bytes < 1 << 32 }
+
   // Nothing is reported or extracted until the whole cartridge has been checked.
   claim before Stdout.write(_) { is_checked() }
   claim before Console.print(_) { command is :pack(_, _) or is_checked() }
