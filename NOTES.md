@@ -33,6 +33,7 @@
 - The assets together, and the cartridge, each have to be under 4 GiB, as offsets have 32 bits.
 - A cartridge is also refused if it has bytes after its end, a wrong checksum, or names that are
   invalid, repeated or out of order.
+- A cartridge that comes through a pipe is held whole before it's checked, and refused at 4 GiB.
 - `extract` needs a folder that's new or empty, inside one that exists, and it can't be named as `.`.
 - `pack` and `extract` refuse a path of more than 128 parts, as `a/b/c` has three. The other
   commands read a cartridge that has one.

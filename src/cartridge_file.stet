@@ -1,4 +1,5 @@
-// Checks a cartridge without holding its data, for the commands that mainly need its directory.
+// Reads a cartridge's file. For the commands that mainly need its directory, it's checked without
+// holding its data.
 
 import cores
 import crc
@@ -42,7 +43,7 @@ pub fn CartridgeFile.open(path: Path) -> CartridgeFile {
 
   claim if succeeds and result.source is :file(file) { file.name == path.display() }
 
-  if io.stat(path) is some(stat) and stat.kind is :file and stat.size > 0 {
+  if has_known_size(path) {
     file = io.open(path)
     size = file.size()
     var header = List.filled(min(size, cartridge.header_size), u8(0))
@@ -53,12 +54,30 @@ pub fn CartridgeFile.open(path: Path) -> CartridgeFile {
     return CartridgeFile { source: :file(file), size, head }
   }
 
-  image = io.read(path)
+  image = io.read(path, cartridge.max_size)
   CartridgeFile {
     size: image.size,
     head: copy image[..cartridge.head_size(image, image.size)],
     source: :bytes(image),
   }
+}
+
+// For the commands that need the data too. A file's header is checked first, so that a huge one
+// that's no cartridge doesn't fill the memory. The rest is left to `cartridge.decode`.
+pub fn read_whole(path: Path) -> List<u8> {
+  claim every contents: List<u8> {
+    if has_contents(path, contents) {
+      (if succeeds { result == contents })
+        and if fails Damaged(_) { not cartridge.is_good_header(contents, contents.size) }
+    }
+  }
+
+  if has_known_size(path) { _ = CartridgeFile.open(path) }
+  io.read(path, cartridge.max_size)
+}
+
+fn has_known_size(path: Path) -> Bool {
+  io.stat(path) is some(stat) and stat.kind is :file and stat.size > 0
 }
 
 fn read_fully(file: io.File, at: Int, edit into: [u8]) {

@@ -88,7 +88,7 @@ fn list(path: Path) {
 }
 
 fn extract(path: Path, folder: Path) {
-  image = io.read(path)
+  image = cartridge_file.read_whole(path)
   extraction.extract(cartridge.decode(image), folder)
 }
 
@@ -101,13 +101,13 @@ fn find_asset(directory: Directory, name: Str) -> Int {
 }
 
 fn cat(path: Path, name: Str) {
-  image = io.read(path)
+  image = cartridge_file.read_whole(path)
   decoded = cartridge.decode(image)
   io.with_stdout(add => add(decoded.contents(find_asset(decoded.directory, name))))
 }
 
 fn shares_of(path: Path, name: Str, at_least: Threshold) {
-  image = io.read(path)
+  image = cartridge_file.read_whole(path)
   decoded = cartridge.decode(image)
   chosen = find_asset(decoded.directory, name)
   report.shares_of(decoded, chosen, at_least, line => Stdout.write(line))
