@@ -49,6 +49,20 @@ for command in 'list %s' 'shares %s' 'shares %s x' 'cat %s x' 'extract %s unpack
 done
 rm padded disk_image
 
+# A link may lead into the folder, even to a file that isn't there yet. One that leads elsewhere is
+# followed.
+mkdir links
+ln -s ../game/sprites/dragon links/to_asset
+ln -s ../game/new links/to_new
+ln -s to_new links/to_link
+ln -s ../elsewhere links/out
+for link in to_asset to_new to_link; do
+  expect_refusal "can't be inside" pack game links/$link
+done
+[ ! -e game/new ]
+"$PROGRAM" pack game links/out
+cmp elsewhere cart
+
 ln -s sprites/dragon game/link
 expect_refusal "isn't a plain file" pack game cart
 rm game/link
