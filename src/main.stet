@@ -3,6 +3,7 @@
 import cli
 import cores
 import error
+import file_details
 import io
 import printf
 import system { Stdout }
@@ -50,7 +51,8 @@ fn pack(folder: Path, out: Path) {
   claim if succeeds { builder.Image.save returned _ }
   claim never uses files except [files.read, builder.Image.save]
 
-  if io.is_within(out, folder) {
+  // A save follows a link even if it leads to nothing yet, which `is_within` doesn't.
+  if io.is_within(file_details.resolve_link(out), folder) {
     fail Refusal { message: "{out}: the cartridge can't be inside the folder that's being packed" }
   }
 
