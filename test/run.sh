@@ -37,6 +37,17 @@ done
 "$PROGRAM" pack game /dev/stdout | "$PROGRAM" cat /dev/stdin sprites/dragon > piped
 cmp piped game/sprites/dragon
 
+# Output that's lost is a failure like any other.
+for command in 'pack game cart' 'list cart' 'shares cart' 'shares cart sprites/dragon' \
+  'cat cart sprites/dragon'; do
+  code=0
+  "$PROGRAM" $command > /dev/full 2> err || code=$?
+  if [ "$code: $(cat err)" != '1: cartpack: standard output: the disk is full' ]; then
+    echo "$command > /dev/full: got $code: $(cat err)"
+    exit 1
+  fi
+done
+
 head -c 40 cart > short
 expect_refusal truncated list short
 
