@@ -177,7 +177,9 @@ fn Command.cartridge(self) -> Path {
 
 fn main() -> u8 {
   options = cli.read<Options>("cartpack") catch e { return cli.report(e) }
-  run(options.command) catch e {
+
+  // `with_stdout` fails if any output was lost, however it was printed.
+  io.with_stdout(_ => run(options.command)) catch e {
     message = match e {
       Refusal(refusal) => refusal.message
       asset_folder.NotPlain(odd) => "{odd.path}: it isn't a plain file or a folder"
