@@ -4,6 +4,18 @@
 - SPEC.md says that the packed data is never longer than the assets laid end to end. That's taken to
   mean the assets' bytes alone. The header, the directory and the names come on top, so a cartridge
   of assets that share little is larger than they are.
+- Do games of hundreds of megabytes matter? SPEC.md asks for a few, which pack in under a second.
+  But one long blank asset makes a large game pack 10 to 50 times as slowly (README.md, Speed), and
+  a game of over a gigabyte would then need more than 20 GB. The alternative is to give the index
+  only the assets that repeat, which means reworking the packer.
+- Are 128 parts enough for a path? SPEC.md has no limit, but without one a small cartridge can keep
+  `extract` busy for minutes. This is the library's default, and could be raised.
+- Should `pack` replace a file that isn't a cartridge? It does, so a slip such as
+  `pack game notes.txt` loses the notes. It could refuse, unless the file begins as a cartridge does.
+- Should `extract` have a limit on what it writes? It has none, and since assets may share all their
+  bytes, a small cartridge from a stranger can fill the disk. `list` shows the total beforehand.
+- May `extract` sync the whole disk (see below)? It's quicker on a quiet machine, but waits for other
+  programs' writes on a busy one.
 
 ## Rules that must always hold
 1. Every asset reads back as one unbroken slice of the cartridge, identical to the original.
@@ -26,7 +38,8 @@
   bytes. Any other that's inside some lies in the one that has it nearest its start, and then the
   first.
 - `pack` takes every file below the folder, hidden ones too. It refuses a link or a special file, a
-  name that isn't UTF-8 or has control characters, and a cartridge that would be inside the folder.
+  name that isn't UTF-8 or has control characters or marks that change the direction of text, and a
+  cartridge that would be inside the folder, even through a link.
 - `pack` replaces an existing file at the cartridge's path. Empty folders, modes and times aren't kept.
 - `pack` prints no summary if the cartridge goes to standard output, as with `/dev/stdout`.
 - An empty asset is allowed. It lies at 0, and shares nothing.
