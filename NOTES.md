@@ -1,25 +1,9 @@
 # Notes
 
-## Open questions
-- SPEC.md says that the packed data is never longer than the assets laid end to end. That's taken to
-  mean the assets' bytes alone. The header, the directory and the names come on top, so a cartridge
-  of assets that share little is larger than they are.
-- Do games of hundreds of megabytes matter? SPEC.md asks for a few, which pack in under a second.
-  But one long blank asset makes a large game pack 10 to 50 times as slowly (README.md, Speed), and
-  a game of over a gigabyte would then need more than 20 GB. The alternative is to give the index
-  only the assets that repeat, which means reworking the packer.
-- Are 128 parts enough for a path? SPEC.md has no limit, but without one a small cartridge can keep
-  `extract` busy for minutes. This is the library's default, and could be raised.
-- Should `pack` replace a file that isn't a cartridge? It does, so a slip such as
-  `pack game notes.txt` loses the notes. It could refuse, unless the file begins as a cartridge does.
-- Should `extract` have a limit on what it writes? It has none, and since assets may share all their
-  bytes, a small cartridge from a stranger can fill the disk. `list` shows the total beforehand.
-- May `extract` sync the whole disk (see below)? It's quicker on a quiet machine, but waits for other
-  programs' writes on a busy one.
-
 ## Rules that must always hold
 1. Every asset reads back as one unbroken slice of the cartridge, identical to the original.
-2. The packed data is never longer than the assets laid end to end.
+2. The packed data is never longer than the assets laid end to end. The header, the directory and
+   the names aren't counted, so a cartridge of assets that share little is larger than they are.
 3. An asset that's found whole inside another takes no room, and the rest are joined longest overlap
    first.
 4. A cartridge that's truncated, or whose directory points outside it, is refused. No cartridge
@@ -28,6 +12,9 @@
 6. Extracting never replaces a file of mine, or writes outside the folder that I named.
 7. Twenty thousand assets totalling a few megabytes pack in seconds, whatever their bytes are.
 8. `pack` only makes a cartridge that `extract` can give back.
+9. `pack` never replaces a file of mine, unless it's empty or begins as a cartridge does.
+10. I can pack again over an old cartridge, even one that has lost its end, so long as its first four
+    bytes can be read.
 
 ## Other rules
 - Among overlaps of one length, the one whose bytes sort last is joined first. Then the left piece
@@ -40,20 +27,29 @@
 - `pack` takes every file below the folder, hidden ones too. It refuses a link or a special file, a
   name that isn't UTF-8 or has control characters or marks that change the direction of text, and a
   cartridge that would be inside the folder, even through a link.
-- `pack` replaces an existing file at the cartridge's path. Empty folders, modes and times aren't kept.
+- Empty folders, modes and times aren't kept.
+- `pack` refuses to replace a plain file unless it's empty or begins with `OCP1`, so one of one to
+  three bytes is refused. So is one whose beginning can't be read, even if it's empty. A link is
+  judged by the file that it leads to. There's no option to force it.
+- That file is looked at just before the save, so a fault in the packed folder is reported first.
+- Nothing is read from a pipe, a device, or standard output or error, even if the shell has sent that
+  stream to a file. A file that's named in any other way is judged, as in `pack game log >> log` or
+  `pack game /dev/fd/3 3>> log`.
 - `pack` prints no summary if the cartridge goes to standard output, as with `/dev/stdout`.
 - An empty asset is allowed. It lies at 0, and shares nothing.
 - The assets together, and the cartridge, each have to be under 4 GiB, as offsets have 32 bits.
+- A game of hundreds of megabytes needn't pack quickly if it has a long blank asset.
 - A cartridge is also refused if it has bytes after its end, a wrong checksum, or names that are
   invalid, repeated or out of order.
 - A cartridge that comes through a pipe is held whole before it's checked, and refused at 4 GiB.
 - `extract` needs a folder that's new or empty, inside one that exists, and it can't be named as `.`.
+- `extract` has no limit on what it writes.
 - `pack` and `extract` refuse a path of more than 128 parts, as `a/b/c` has three. The other
   commands read a cartridge that has one.
 - An `extract` that's killed leaves a scratch folder, `.partial-tree-of-…`, beside its target. `pack`
   refuses a file with such a name in its path, in capitals too. So does `extract`, in a cartridge
   from elsewhere, whose assets `cat` can still read.
-- `extract` syncs the whole disk several times while it writes a cartridge of 256 assets or more,
-  which also flushes what other programs have written there.
+- `extract` may sync the whole disk. It does so several times while it writes a cartridge of 256
+  assets or more, and so waits for what other programs have written there.
 - Assets share bytes only if they lie on the same bytes of the cartridge. Equal bytes in two places
   aren't reported.
