@@ -14,7 +14,7 @@ must not panic
 import crc
 import ./asset_name
 
-const magic = "OCP1"
+pub const magic = "OCP1"
 pub const header_size = 16
 const entry_size = 12
 pub const checksum_size = 4

@@ -13,6 +13,7 @@ import ./builder
 import ./byte_strings
 import ./cartridge { Damaged, Directory }
 import ./cartridge_file { CartridgeFile }
+import ./destination
 import ./extraction
 import ./report
 import ./sharing { Threshold }
@@ -59,6 +60,9 @@ fn pack(folder: Path, out: Path) {
   is_to_stdout = io.is_same_file(out, "/dev/stdout")
   assets = asset_folder.read(folder)
   image = builder.build(assets)
+
+  // This comes last, since a file could appear there while a large game is being packed.
+  destination.check(out)
   image.save(out)
 
   // The summary mustn't become part of the cartridge.
@@ -136,7 +140,8 @@ fn all_shares(path: Path, at_least: Threshold) {
 fn run(command: Command) {
   // Every command that reads a cartridge refuses the same ones, whichever way it reads.
   claim every contents: List<u8> {
-    if command is not :pack(_, _) and cartridge_file.has_contents(command.cartridge(), contents) {
+    if command is not :pack(_, _)
+        and cartridge_file.has_contents(command.cartridge().path(), contents) {
       (if succeeds { cartridge.is_good(contents) })
         and if fails Damaged(_) { not cartridge.is_good(contents) }
     }
@@ -168,10 +173,9 @@ spec fn is_checked() -> Bool {
     or (CartridgeFile.directory returned _ and CartridgeFile.check_data returned _)
 }
 
-fn Command.cartridge(self) -> Path {
+fn Command.cartridge(self) -> cli.File {
   match self {
-    :pack(_, file) | :list(file) | :extract(file, _) | :cat(file, _) | :shares(file, _) =>
-      file.path()
+    :pack(_, file) | :list(file) | :extract(file, _) | :cat(file, _) | :shares(file, _) => file
   }
 }
 
@@ -191,8 +195,10 @@ fn main() -> u8 {
         name = printf.replace_control_chars(bad.name)
         "{name}: a name has to be UTF-8, with no control characters"
       }
+      destination.NotACartridge(_) =>
+        "{options.command.cartridge().text()}: it isn't a cartridge, so it won't be replaced"
       byte_strings.TooLarge(_) | cartridge.TooLarge(_) => too_large
-      Damaged(damage) => "{options.command.cartridge()}: {damage}"
+      Damaged(damage) => "{options.command.cartridge().path()}: {damage}"
       io.Error(failure) => failure.unquoted()
       error.Error(failure) => "{failure.subject}: {failure}"
     }

@@ -4,6 +4,7 @@ import server/scenarios {
   CommandResult, check_all_or_nothing, check_concurrent, read_file, read_file_bytes, run_command,
   write_file,
 }
+import sim
 import ./cartridge { Entry }
 import ./samples
 
@@ -60,6 +61,83 @@ test "pack refuses what it can't pack, and saves nothing" with scenarios {
     expect run_command("pack game cart")
       == refused("a\u{fffd}b: a name has to be UTF-8, with no control characters")
     expect read_file_bytes("cart") is none
+  })
+}
+
+fn not_replaced(path: Str) -> CommandResult {
+  refused("{path}: it isn't a cartridge, so it won't be replaced")
+}
+
+// Two assets, and what packing them prints.
+fn write_small_game() {
+  write_file("small/dragon", "dragontail")
+  write_file("small/tune", "tailspin")
+}
+
+const small_summary =
+  "2 assets, 18 bytes end to end, 14 bytes packed, 68 bytes with the directory\n"
+
+test "pack leaves a source file alone, and replaces a cartridge" with scenarios {
+  with_tool(() => {
+    write_small_game()
+    write_file("src/game.s", "start: lda #0\n")
+    path = each("src/game.s", "./src//game.s", "small/../src/./game.s")
+    expect run_command("pack small {path}") == not_replaced(path)
+
+    // The file has its bytes, and nothing has been left beside it.
+    expect run_command("pack src out.cart") == CommandResult {
+      stdout: "1 asset, 14 bytes end to end, 14 bytes packed, 52 bytes with the directory\n",
+    }
+
+    expect run_command("cat out.cart game.s") == CommandResult { stdout: "start: lda #0\n" }
+
+    expect run_command("pack small out.cart") == CommandResult { stdout: small_summary }
+    directory = """
+           start       size  name
+               0         10  dragon
+               6          8  tune
+      """
+    expect run_command("list out.cart") == CommandResult { stdout: "{directory}\n{small_summary}" }
+  })
+}
+
+test "pack replaces a file that's empty, or begins as a cartridge does" with scenarios {
+  with_tool(() => {
+    write_small_game()
+    write_file("cart", each("", "OCP1", "OCP1 and anything else"))
+    expect run_command("pack small cart") == CommandResult { stdout: small_summary }
+    expect run_command("cat cart tune") == CommandResult { stdout: "tailspin" }
+  })
+}
+
+test "pack refuses a file that only nearly begins as a cartridge does" with scenarios {
+  with_tool(() => {
+    contents = each("O", "OC", "OCP", "OCP2", "ocp1", "XCP1", " OCP1", "\n", "\0\0\0\0")
+    write_file("cart", contents)
+    expect run_command("pack game cart") == not_replaced("cart")
+    expect read_file("cart") == contents
+  })
+}
+
+test "a file that appears while the assets are being read isn't replaced" with scenarios {
+  with_tool(() => {
+    operation = each(1..=60)
+    (packing, meanwhile) = sim.pause_at_file_operation(
+      operation,
+      1m,
+      () => run_command("pack other cart"),
+      _ => {
+        write_file("cart", "notes")
+        write_file("other/x", "y")
+      },
+    )
+
+    if operation == 60 { expect meanwhile is none }  // So no operation was left out.
+
+    // If the notes are gone, they came after the asset had been read.
+    if read_file("cart") != "notes" {
+      expect packing.exit_code == 0 and run_command("cat cart x").stdout == "x"
+    }
   })
 }
 
