@@ -8,6 +8,25 @@ pub data NotACartridge {}
 // Fails if a save would replace a plain file that isn't empty and doesn't begin as a cartridge
 // does, or one whose beginning can't be read. A link is followed.
 pub fn check(path: Path) {
+  claim never uses files except [files.read]
+
+  // Only a stream, or a path where the system finds no plain file, passes whatever it holds.
+  claim every contents: List<u8> {
+    if succeeds and io.holds(path.display(), contents) {
+      is_output_stream(path.display()) or has_no_plain_file(path) or is_expendable(contents)
+    }
+  }
+
+  // No old cartridge is taken for something else, however little is left of it after four bytes.
+  claim every contents: List<u8> {
+    if fails NotACartridge(_) and io.holds(path.display(), contents) { not is_expendable(contents) }
+  }
+
+  // Nothing but a plain file is opened.
+  claim before io.open(opened) {
+    opened == path and not is_output_stream(path.display()) and not has_no_plain_file(path)
+  }
+
   if is_output_stream(path.display()) { return }
   stat = io.stat(path) else return
   if stat.kind is not :file { return }
@@ -16,6 +35,16 @@ pub fn check(path: Path) {
   var beginning = [u8(0); cartridge.magic.size]
   size = io.open(path).read_at(0, edit beginning)
   if size > 0 and beginning[..size] != cartridge.magic.bytes { fail NotACartridge {} }
+}
+
+spec fn is_expendable(contents: [u8]) -> Bool {
+  contents.is_empty() or (contents.size >= 4 and contents[..4] == "OCP1")
+}
+
+spec fn has_no_plain_file(path: Path) -> Bool {
+  any io.stat(of) returned found {
+    of == path and if found is some(stat) { stat.kind is not :file }
+  }
 }
 
 // A save to one of these names adds to the stream, even if the shell has sent that to a file. This

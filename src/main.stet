@@ -49,6 +49,9 @@ fn pack(folder: Path, out: Path) {
     }
   }
 
+  // It's only saved over what may be replaced.
+  claim before builder.Image.save(_, to) { last destination.check(to) returned _ }
+
   claim if succeeds { builder.Image.save returned _ }
   claim never uses files except [files.read, builder.Image.save]
 
