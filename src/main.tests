@@ -110,6 +110,17 @@ test "pack replaces a file that's empty, or begins as a cartridge does" with sce
   })
 }
 
+test "a cartridge that has lost its end can be packed over" with scenarios {
+  with_cartridge(() => {
+    image = read_file_bytes("cart") else panic("it was just packed")
+    for kept in 4..image.size {
+      write_file("cart", image[..kept])
+      expect run_command("pack game cart") == CommandResult { stdout: summary }
+      expect read_file_bytes("cart") == image
+    }
+  })
+}
+
 test "pack refuses a file that only nearly begins as a cartridge does" with scenarios {
   with_tool(() => {
     contents = each("O", "OC", "OCP", "OCP2", "ocp1", "XCP1", " OCP1", "\n", "\0\0\0\0")
