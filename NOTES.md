@@ -28,13 +28,12 @@
   name that isn't UTF-8 or has control characters or marks that change the direction of text, and a
   cartridge that would be inside the folder, even through a link.
 - Empty folders, modes and times aren't kept.
-- `pack` refuses to replace a plain file unless it's empty or begins with `OCP1`, so one of one to
-  three bytes is refused. So is one whose beginning can't be read, even if it's empty. A link is
-  judged by the file that it leads to. There's no option to force it.
-- That file is looked at just before the save, so a fault in the packed folder is reported first.
+- `pack` refuses to replace a file whose beginning can't be read, even if it's empty. A link is judged
+  by the file that it leads to. A fault in the packed folder is reported before any such refusal.
 - Nothing is read from a pipe, a device, or standard output or error, even if the shell has sent that
   stream to a file. A file that's named in any other way is judged, as in `pack game log >> log` or
   `pack game /dev/fd/3 3>> log`.
+- `pack` can write to a pipe that's its standard output or error, but refuses a named one.
 - `pack` prints no summary if the cartridge goes to standard output, as with `/dev/stdout`.
 - An empty asset is allowed. It lies at 0, and shares nothing.
 - The assets together, and the cartridge, each have to be under 4 GiB, as offsets have 32 bits.
@@ -43,7 +42,6 @@
   invalid, repeated or out of order.
 - A cartridge that comes through a pipe is held whole before it's checked, and refused at 4 GiB.
 - `extract` needs a folder that's new or empty, inside one that exists, and it can't be named as `.`.
-- `extract` has no limit on what it writes.
 - `pack` and `extract` refuse a path of more than 128 parts, as `a/b/c` has three. The other
   commands read a cartridge that has one.
 - An `extract` that's killed leaves a scratch folder, `.partial-tree-of-…`, beside its target. `pack`
