@@ -1,5 +1,9 @@
 # Notes
 
+## Open questions
+- Should `rom` refuse an address that the console can't reach? It "never wraps", and no refusal is
+  given for it, so a large `--base` can put an address of 2^32 or more in assets.inc.
+
 ## Rules that must always hold
 1. Every asset reads back as one unbroken slice of the cartridge, identical to the original.
 2. The packed data is never longer than the assets laid end to end. The header, the directory and
@@ -15,6 +19,12 @@
 9. `pack` never replaces a file of mine, unless it's empty or begins as a cartridge does.
 10. I can pack again over an old cartridge, even one that has lost its end, so long as its first four
     bytes can be read.
+11. In a ROM, every asset lies whole inside one bank, identical to the original, just where the table
+    says, and no two assets have the same symbol.
+12. A ROM's used bytes are never more than the assets laid end to end, and it never has more banks
+    than I allowed.
+13. `rom` never replaces a file of mine, or writes outside the folder that I named.
+14. `rom` takes seconds at most for 200,000 assets, however many banks they fill.
 
 ## Other rules
 - Among overlaps of one length, the one whose bytes sort last is joined first. Then the left piece
@@ -41,13 +51,27 @@
 - A cartridge is also refused if it has bytes after its end, a wrong checksum, or names that are
   invalid, repeated or out of order.
 - A cartridge that comes through a pipe is held whole before it's checked, and refused at 4 GiB.
-- `extract` needs a folder that's new or empty, inside one that exists, and it can't be named as `.`.
+- `extract` and `rom` need a folder that's new or empty, inside one that exists, and it can't be
+  named as `.`.
 - `pack` and `extract` refuse a path of more than 128 parts, as `a/b/c` has three. The other
   commands read a cartridge that has one.
-- An `extract` that's killed leaves a scratch folder, `.partial-tree-of-…`, beside its target. `pack`
-  refuses a file with such a name in its path, in capitals too. So does `extract`, in a cartridge
-  from elsewhere, whose assets `cat` can still read.
+- An `extract` or a `rom` that's killed leaves a scratch folder, `.partial-tree-of-…`, beside its
+  target. `pack` refuses a file with such a name in its path, in capitals too. So does `extract`, in
+  a cartridge from elsewhere, whose assets `cat` and `rom` can still read.
 - `extract` may sync the whole disk. It does so several times while it writes a cartridge of 256
   assets or more, and so waits for what other programs have written there.
 - Assets share bytes only if they lie on the same bytes of the cartridge. Equal bytes in two places
   aren't reported.
+- `rom` puts an empty asset at offset 0 of bank 0, and opens no bank for it. So a ROM of nothing else
+  has 0 banks and 0 bytes, unless `--banks` asks for some.
+- `rom` takes the other assets in order of their start in the cartridge, the longer first. "The last"
+  is the one most recently added by the second or third of these rules.
+  1. One that lies wholly within the last in the cartridge lies at the same place within it.
+  2. One that shares bytes with the last keeps that overlap, if its remaining bytes fit in that bank.
+  3. Any other goes whole after the used bytes of the lowest bank with room, or opens a new bank.
+- `rom` reports the first of these that applies: a bad cartridge, an asset that's larger than a bank
+  (the first in `list`'s order), two assets with one symbol (the first whose symbol is taken, after
+  the one that took it), too few banks, a rom.bin of 4 GiB or more with its padding, and a folder
+  that's in use. Numbers in those messages have commas, as in the summary.
+- In `rom`'s options, hex digits may be of either case, but `0X`, a sign and `_` are refused. A
+  leading zero doesn't mean octal.
