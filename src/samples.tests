@@ -44,3 +44,15 @@ pub fn encode(entries: [Entry], data: [u8]) -> List<u8> {
   image.put_le32(crc.crc32(0, image))
   image
 }
+
+// A cartridge whose assets are these slices of the data, as starts and sizes.
+pub fn of_slices(slices: [(Int, Int)], data: [u8]) -> List<u8> {
+  names = List.filled_by(slices.size, i => "{i.zero_pad(6)}")
+  entries = List.filled_by(slices.size, i => Entry {
+    name: names[i],
+    start: u32(slices[i].0),
+    size: u32(slices[i].1),
+  })
+
+  encode(entries, data)
+}
