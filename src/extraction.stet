@@ -20,7 +20,8 @@ import ./cartridge { Cartridge }
 // With fewer files than this, threads would gain nothing.
 const min_parallel_files = 256
 
-const options = system.TreeOptions {
+// `rom` makes its folder by these rules too.
+pub const options = system.TreeOptions {
   max_total_bytes: Size.largest(),
   max_entries: Size.largest(),
   max_name_bytes: Size.largest(),

@@ -9,24 +9,29 @@ import printf
 import system { Stdout }
 import ./asset_folder
 import ./asset_name
+import ./banking
 import ./builder
 import ./byte_strings
 import ./cartridge { Damaged, Directory }
 import ./cartridge_file { CartridgeFile }
+import ./chip { Chip }
 import ./destination
 import ./extraction
 import ./report
+import ./rom
 import ./sharing { Threshold }
+import ./symbols
 
 // Packs sprites, tunes and maps into a cartridge, overlapping them wherever their bytes agree.
 data Options { command: Command }
 
 type Command =
-  | pack(folder: cli.File, cartridge: cli.File)     // pack every file below a folder
-  | list(cartridge: cli.File)                       // show where each asset lies
-  | extract(cartridge: cli.File, folder: cli.File)  // write every asset into a new folder
-  | cat(cartridge: cli.File, asset: Text)           // write one asset to standard output
-  | shares(cartridge: cli.File, Shares)             // report which assets share bytes
+  | pack(folder: cli.File, cartridge: cli.File)       // pack every file below a folder
+  | list(cartridge: cli.File)                         // show where each asset lies
+  | extract(cartridge: cli.File, folder: cli.File)    // write every asset into a new folder
+  | cat(cartridge: cli.File, asset: Text)             // write one asset to standard output
+  | shares(cartridge: cli.File, Shares)               // report which assets share bytes
+  | rom(cartridge: cli.File, folder: cli.File, Chip)  // write a banked ROM and its addresses
 
 data Shares {
   asset: Text?,             // report only on this asset
@@ -140,6 +145,13 @@ fn all_shares(path: Path, at_least: Threshold) {
   )
 }
 
+fn make_rom(path: Path, folder: Path, chip: Chip) {
+  image = cartridge_file.read_whole(path)
+  built = rom.build(cartridge.decode(image), chip)
+  built.save(folder)
+  Console.print(report.rom_summary(built))
+}
+
 fn run(command: Command) {
   // Every command that reads a cartridge refuses the same ones, whichever way it reads.
   claim every contents: List<u8> {
@@ -168,6 +180,7 @@ fn run(command: Command) {
       some(name) => shares_of(file.path(), name, options.at_least)
       none => all_shares(file.path(), options.at_least)
     }
+    :rom(file, folder, chip) => make_rom(file.path(), folder.path(), chip)
   }
 }
 
@@ -179,6 +192,7 @@ spec fn is_checked() -> Bool {
 fn Command.cartridge(self) -> cli.File {
   match self {
     :pack(_, file) | :list(file) | :extract(file, _) | :cat(file, _) | :shares(file, _) => file
+    :rom(file, _, _) => file
   }
 }
 
@@ -201,6 +215,11 @@ fn main() -> u8 {
       destination.NotACartridge(_) =>
         "{options.command.cartridge().text()}: it isn't a cartridge, so it won't be replaced"
       byte_strings.TooLarge(_) | cartridge.TooLarge(_) => too_large
+      banking.DoesNotFit(asset) =>
+        "{asset.name}: its {asset.size.with_commas()} bytes don't fit in a bank"
+      symbols.SameSymbol(names) => "{names.first} and {names.second} have the same symbol"
+      rom.TooFewBanks(banks) => "the assets need {banks.needed.with_commas()} banks"
+      rom.TooLarge(_) => "the ROM has to be under 4 GiB"
       Damaged(damage) => "{options.command.cartridge().path()}: {damage}"
       io.Error(failure) => failure.unquoted()
       error.Error(failure) => "{failure.subject}: {failure}"

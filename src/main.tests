@@ -213,7 +213,9 @@ test "shares reports on one asset" with scenarios {
 }
 
 // The commands that read a cartridge, which is in the file `bad`.
-const readers: List<Text> = ["list bad", "extract bad out", "cat bad maps/cave", "shares bad"]
+const readers: List<Text> = [
+  "list bad", "extract bad out", "cat bad maps/cave", "shares bad", "rom bad out",
+]
 
 test "a damaged cartridge is refused" with scenarios {
   with_cartridge(() => {
@@ -376,4 +378,129 @@ test "pack and extract take paths of up to 128 parts, and no more" with scenario
     depth = each(127, 128, 129, 130)
     expect is_packed_and_given_back("d/".repeat(depth - 1) + "x") == (depth <= 128)
   })
+}
+
+// The same, once six assets have been packed into the file `game.cart`.
+fn with_game(scene: fn()) {
+  files = [
+    ("game/blank", "".bytes),
+    ("game/dragon", "dragontail".bytes),
+    ("game/horn", "rago".bytes),
+    ("game/maps/cave-1", "xy".bytes),
+    ("game/tune", "tailspin".bytes),
+    ("game/tunes/é", "spinach".bytes),
+  ]
+
+  scenarios.run(main, autostart: false, files: files, () => {
+    expect run_command("pack game game.cart") == CommandResult {
+      stdout: "6 assets, 31 bytes end to end, 19 bytes packed, 149 bytes with the directory\n",
+    }
+
+    scene()
+  })
+}
+
+test "rom makes banks, and a table of addresses" with scenarios {
+  with_game(() => {
+    expect run_command("rom game.cart out --bank-size 12 --base 0x8000") == CommandResult {
+      stdout: "6 assets, 31 bytes end to end, 23 bytes used, 24 bytes in 2 banks\n",
+    }
+
+    expect read_file_bytes("out/rom.bin") == concat(["dragontailxytailspinach", [u8(0xff)]])
+    addresses = """
+      BANK_BLANK = 0
+      ADDR_BLANK = 32768
+      SIZE_BLANK = 0
+      BANK_DRAGON = 0
+      ADDR_DRAGON = 32768
+      SIZE_DRAGON = 10
+      BANK_HORN = 0
+      ADDR_HORN = 32769
+      SIZE_HORN = 4
+      BANK_MAPS_CAVE_1 = 0
+      ADDR_MAPS_CAVE_1 = 32778
+      SIZE_MAPS_CAVE_1 = 2
+      BANK_TUNE = 1
+      ADDR_TUNE = 32768
+      SIZE_TUNE = 8
+      BANK_TUNES_C3A9 = 1
+      ADDR_TUNES_C3A9 = 32772
+      SIZE_TUNES_C3A9 = 7
+      """
+
+    // The folder holds nothing else.
+    expect run_command("pack out out.cart") == CommandResult {
+      stdout: "2 assets, 349 bytes end to end, 349 bytes packed, 410 bytes with the directory\n",
+    }
+
+    expect run_command("cat out.cart assets.inc") == CommandResult { stdout: "{addresses}\n" }
+  })
+}
+
+test "with no bank size, the ROM is the packed data" with scenarios {
+  with_game(() => {
+    expect run_command("rom game.cart flat") == CommandResult {
+      stdout: "6 assets, 31 bytes end to end, 19 bytes used, 19 bytes in 1 bank\n",
+    }
+
+    expect read_file("flat/rom.bin") == "dragontailspinachxy"
+  })
+}
+
+test "a ROM is padded to the banks of its chip" with scenarios {
+  with_game(() => {
+    expect run_command("rom game.cart chip --bank-size 0x20 --banks 2") == CommandResult {
+      stdout: "6 assets, 31 bytes end to end, 19 bytes used, 64 bytes in 2 banks\n",
+    }
+
+    expect read_file_bytes("chip/rom.bin") == concat(["dragontailspinachxy", [u8(0xff); 45]])
+  })
+}
+
+test "rom gives the first refusal that applies, and makes nothing" with scenarios {
+  with_game(() => {
+    write_file("game/Horn", "rago")
+    expect run_command("pack game clash.cart").exit_code == 0
+    (arguments, message) = each(
+      ("game.cart --bank-size 9", "dragon: its 10 bytes don't fit in a bank"),
+      ("game.cart --bank-size 12 --banks 1", "the assets need 2 banks"),
+      ("game.cart --bank-size 0x10000 --banks 0x10000", "the ROM has to be under 4 GiB"),
+      ("clash.cart --bank-size 7 --banks 0xffffffff", "dragon: its 10 bytes don't fit in a bank"),
+      ("clash.cart --bank-size 12 --banks 1", "Horn and horn have the same symbol"),
+      ("clash.cart --bank-size 12 --banks 0xffffffff", "Horn and horn have the same symbol"),
+    )
+
+    expect run_command("rom {arguments} out") == refused(message)
+    expect run_command("pack out out.cart") == refused("out: no such file or folder")
+  })
+}
+
+test "wrong options for rom exit with 2" with scenarios {
+  with_game(() => {
+    outcome =
+      run_command("rom game.cart {each("", "out --banks 2", "out --bank-size 0", "out --base 1k")}")
+    expect outcome.exit_code == 2 and outcome.stdout == "" and read_file("out/rom.bin") is none
+  })
+}
+
+test "rom leaves a folder that's in use alone, even one that it made" with scenarios {
+  with_game(() => {
+    expect run_command("rom game.cart out").exit_code == 0
+    (target, name) = each(("out", "out"), ("game", "game"), ("game/horn", "horn"))
+    refusal = refused("{name}: it already exists")
+    expect run_command("extract game.cart {target}") == refusal
+    expect run_command("rom game.cart {target} --bank-size 12") == refusal
+    expect read_file("out/rom.bin") == "dragontailspinachxy" and read_file("game/horn") == "rago"
+    expect read_file_bytes("game/rom.bin") is none
+  })
+}
+
+test "whatever fails, rom writes both files or neither" with scenarios {
+  with_game(() => check_all_or_nothing("rom game.cart out --bank-size 12", reads: [
+    "pack out again",
+  ]))
+}
+
+test "of two runs of rom at once, one makes the folder" with scenarios {
+  with_game(() => check_concurrent("rom game.cart out", "rom game.cart out --bank-size 12"))
 }

@@ -1,16 +1,26 @@
 // The text that the commands print. There may be millions of lines, so they're built in place.
 
 import ./cartridge { Cartridge, Directory, Entry }
+import ./rom { Rom }
 import ./sharing { Groups, Pair, Threshold }
 
 // How many of the shared bytes a line shows. A *preview* has them in a number, lowest byte first.
 const preview_size = 8
 
 pub fn summary(directory: Directory) -> Text {
+  "{totals(directory)}, {bytes(directory.data_size)} packed, "
+    + "{bytes(directory.image_size())} with the directory"
+}
+
+pub fn rom_summary(built: Rom) -> Text {
+  "{totals(built.directory)}, {bytes(built.layout.used())} used, "
+    + "{bytes(built.size())} in {Int(built.bank_count).with_noun("bank", "banks")}"
+}
+
+fn totals(directory: Directory) -> Text {
   var loose_size = 0
   for index in 0..directory.count { loose_size += directory.entry(index).size }
-  "{Int(directory.count).with_noun("asset", "assets")}, {bytes(loose_size)} end to end, "
-    + "{bytes(directory.data_size)} packed, {bytes(directory.image_size())} with the directory"
+  "{Int(directory.count).with_noun("asset", "assets")}, {bytes(loose_size)} end to end"
 }
 
 pub const directory_heading = "     start       size  name"

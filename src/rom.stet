@@ -1,9 +1,11 @@
 // Makes a cartridge into a ROM, which has banks of data and no directory, and a table that tells
 // the game's code where each asset is.
 
+import file_trees
 import ./banking { DoesNotFit, Layout }
 import ./cartridge { Cartridge, Directory }
 import ./chip { Chip }
+import ./extraction
 import ./symbols { SameSymbol }
 
 const max_size = 0xffff_ffff
@@ -75,4 +77,21 @@ fn add_line(edit lines: List<u8>, prefix: [u8], symbol: [u8], value: Int) {
   lines.extend(" = ")
   lines.extend_number(value, 10)
   lines.push('\n')
+}
+
+const bytes_per_write = 256 << 10
+
+// The folder appears whole or not at all, and only if its name is free or it's empty.
+pub fn Rom.save(self, folder: Path) {
+  file_trees.save_tree_with(folder, extraction.options, (edit tree) => {
+    tree.add_file("rom.bin", add => {
+      for from in 0..@size() by bytes_per_write {
+        add(@bytes(from, min(from + bytes_per_write, @size())))
+      }
+    })
+
+    tree.add_file("assets.inc", add => {
+      for asset in 0..@directory.count { add(@lines(asset)) }
+    })
+  })
 }
