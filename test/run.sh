@@ -39,7 +39,7 @@ cmp piped game/sprites/dragon
 
 # Output that's lost is a failure like any other.
 for command in 'pack game cart' 'list cart' 'shares cart' 'shares cart sprites/dragon' \
-  'cat cart sprites/dragon'; do
+  'cat cart sprites/dragon' 'rom cart unreported'; do
   code=0
   "$PROGRAM" $command > /dev/full 2> err || code=$?
   if [ "$code: $(cat err)" != '1: cartpack: standard output: the disk is full' ]; then
@@ -54,7 +54,8 @@ expect_refusal truncated list short
 # A file that's larger than the memory is refused by its header. These are sparse, and take no room.
 cp cart padded
 truncate -s 500G padded disk_image
-for command in 'list %s' 'shares %s' 'shares %s x' 'cat %s x' 'extract %s unpacked'; do
+for command in 'list %s' 'shares %s' 'shares %s x' 'cat %s x' 'extract %s unpacked' \
+  'rom %s unpacked'; do
   expect_refusal "after the cartridge's end" $(printf "$command" padded)
   expect_refusal "isn't a cartridge" $(printf "$command" disk_image)
 done
