@@ -1,6 +1,8 @@
 // How much room each bank has left. A ROM may have as many banks as assets, so the lowest bank with
 // enough room is found in a tree, and not by trying each.
 
+part proofs/free_room
+
 // Node 1 is the root, and node n has the larger of its children, 2n and 2n + 1. The second half of
 // the nodes are the banks.
 pub type FreeRoom { depth: Depth, nodes: List<u32> }
@@ -66,15 +68,4 @@ pub fn FreeRoom.lowest_with(self, room: u32) -> Int? {
   }
 
   node - (1 << @depth)
-}
-
-proof fn root_is_largest(free: FreeRoom, end: Int) {
-  require 0 <= end <= free.nodes.size
-
-  claim every node in 1..end { free.nodes[node] <= free.nodes[1] }
-
-  if end > 2 {
-    root_is_largest(free, end - 1)
-    prove is_larger_child(free.nodes, (end - 1) / 2)
-  }
 }

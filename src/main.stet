@@ -146,6 +146,15 @@ fn all_shares(path: Path, at_least: Threshold) {
 }
 
 fn make_rom(path: Path, folder: Path, chip: Chip) {
+  // What's saved is a ROM of the cartridge that was read, and nothing else is written.
+  claim before rom.Rom.save(built, to) {
+    to == folder and any cartridge.decode returned packed { built.is_of(packed, chip) }
+  }
+
+  claim before Console.print(_) { rom.Rom.save returned _ }
+  claim if succeeds { rom.Rom.save returned _ }
+  claim never uses files except [files.read, rom.Rom.save]
+
   image = cartridge_file.read_whole(path)
   built = rom.build(cartridge.decode(image), chip)
   built.save(folder)
@@ -170,6 +179,7 @@ fn run(command: Command) {
   claim before Console.print(_) { command is :pack(_, _) or is_checked() }
   claim before io.with_stdout(_) { is_checked() }
   claim before extraction.extract(_, _, _) { is_checked() }
+  claim before rom.Rom.save(_, _) { is_checked() }
 
   match command {
     :pack(folder, out) => pack(folder.path(), out.path())

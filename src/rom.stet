@@ -1,8 +1,10 @@
 // Makes a cartridge into a ROM, which has banks of data and no directory, and a table that tells
 // the game's code where each asset is.
 
-import file_trees
-import ./banking { DoesNotFit, Layout }
+part proofs/rom
+
+import file_trees { TreeWriter }
+import ./banking { DoesNotFit, Layout, Place }
 import ./cartridge { Cartridge, Directory }
 import ./chip { Chip }
 import ./extraction
@@ -16,7 +18,46 @@ pub type Rom {
   pub readonly layout: Layout,
   pub readonly bank_size: u32,   // With its padding.
   pub readonly bank_count: u32,  // With those that are all padding.
-  base: u32,
+  pub readonly base: u32,
+}
+  claim @layout.banks.size <= @bank_count
+  claim every bank in @layout.banks { bank.joined.size <= @bank_size }
+
+// All of rom.bin.
+pub spec fn Rom.file(self) -> [u8] {
+  claim result.size == @bank_count * @bank_size
+  claim every at in 0..result.size { result[at] == @byte_in(at / @bank_size, at % @bank_size) }
+
+  range_list(0, @bank_count * @bank_size).map(at => @byte_in(at / @bank_size, at % @bank_size))
+}
+
+spec fn Rom.byte_in(self, bank: Int, offset: Int) -> u8 {
+  if 0 <= bank < @layout.banks.size and 0 <= offset < @layout.banks[bank].joined.size {
+    @layout.banks[bank].joined[offset]
+  } else {
+    0xff
+  }
+}
+
+// The console finds these bytes in rom.bin at that place, and they're all in the one bank.
+spec fn Rom.has_at(self, bytes: [u8], place: Place) -> Bool {
+  place.offset + bytes.size <= @bank_size
+    and appears_at(@file(), bytes, place.bank * @bank_size + place.offset)
+}
+
+// It's a ROM of the cartridge's assets, and one that suits the chip.
+pub spec fn Rom.is_of(self, packed: Cartridge, chip: Chip) -> Bool {
+  identical(@directory, packed.directory)
+    and @layout.places.size == packed.directory.count
+    and (every i in 0..packed.directory.count {
+      @has_at(banking.original(packed, i), @layout.places[i])
+    })
+    and symbols.are_distinct(packed.directory)
+    and banking.used_in(@layout.banks) <= banking.end_to_end(packed.directory)
+    and (if chip.bank_size is some(size) { @bank_size == u32(size) })
+    and @bank_count == (if chip.banks is some(count) { u32(count) } else { @layout.banks.size })
+    and @base == u32(chip.base)
+    and @file().size < 1 << 32
 }
 
 pub data TooFewBanks { needed: Int }
@@ -26,6 +67,8 @@ pub data TooLarge {}
 
 pub fn build(packed: Cartridge, chip: Chip) -> Rom
     fails DoesNotFit | SameSymbol | TooFewBanks | TooLarge {
+  claim if succeeds { result.is_of(packed, chip) }
+
   // With no limit, one bank holds all that any cartridge has.
   limit = if chip.bank_size is some(size) { u32(size) } else { u32(cartridge.max_size) }
   layout = banking.lay_out(packed, limit)
@@ -37,17 +80,41 @@ pub fn build(packed: Cartridge, chip: Chip) -> Rom
 
   bank_size = if chip.bank_size is none { u32(layout.used()) } else { limit }
   if u64(bank_count) * bank_size > max_size { fail TooLarge {} }
-  Rom { directory: packed.directory, layout, bank_size, bank_count, base: u32(chip.base) }
+  built = Rom { directory: packed.directory, layout, bank_size, bank_count, base: u32(chip.base) }
+  prove every i in 0..packed.directory.count {
+    built.has_at(banking.original(packed, i), built.layout.places[i])
+  } by {
+    file_has_asset(built, banking.original(packed, i), built.layout.places[i])
+  }
+
+  built
 }
 
-pub fn Rom.size(self) -> Int { Int(@bank_count) * @bank_size }
+pub fn Rom.size(self) -> Int {
+  claim result == @file().size
+
+  Int(@bank_count) * @bank_size
+}
 
 // Returns a part of rom.bin. It's never held whole, as even a tiny game may be padded to gigabytes.
 pub fn Rom.bytes(self, from: Int, to: Int) -> List<u8> {
   require 0 <= from < to <= @size()
 
+  claim result == @file()[from..to]
+
   var bytes = List.filled(to - from, padding)
   for number in from / @bank_size..min(to.ceil_div(@bank_size), @layout.banks.size) {
+    invariant bytes.size == to - from
+    invariant every at in from..to {
+      bytes[at - from] == if at < number * @bank_size { @file()[at] } else { 0xff }
+    }
+
+    prove every at in number * @bank_size..(number + 1) * @bank_size {
+      at < @file().size and @file()[at] == @byte_in(number, at - number * @bank_size)
+    } by {
+      file_has_byte(self, number, at - number * @bank_size)
+    }
+
     bank = @layout.banks[number]
     bank_start = number * @bank_size
     (start, end) = (max(from, bank_start), min(to, bank_start + bank.size()))
@@ -61,6 +128,11 @@ pub fn Rom.bytes(self, from: Int, to: Int) -> List<u8> {
 
 // Returns an asset's three lines of assets.inc.
 pub fn Rom.lines(self, asset: Int) -> List<u8> {
+  claim result
+    == line("BANK_", @directory.name_of(asset), @layout.places[asset].bank)
+      + line("ADDR_", @directory.name_of(asset), @base + @layout.places[asset].offset)
+      + line("SIZE_", @directory.name_of(asset), @directory.size_of(asset))
+
   entry = @directory.entry(asset)
   place = @layout.places[asset]
   symbol = symbols.symbol_of(entry.name)
@@ -69,6 +141,10 @@ pub fn Rom.lines(self, asset: Int) -> List<u8> {
   add_line(edit lines, "ADDR_", symbol, Int(@base) + place.offset)
   add_line(edit lines, "SIZE_", symbol, entry.size)
   lines
+}
+
+spec fn line(prefix: [u8], name: [u8], value: Int) -> [u8] {
+  prefix + symbols.spelled(name) + " = " + signed_decimal(value) + "\n"
 }
 
 fn add_line(edit lines: List<u8>, prefix: [u8], symbol: [u8], value: Int) {
@@ -83,6 +159,14 @@ const bytes_per_write = 256 << 10
 
 // The folder appears whole or not at all, and only if its name is free or it's empty.
 pub fn Rom.save(self, folder: Path) {
+  claim before file_trees.save_tree_with(to, options, _) {
+    to == folder and not options.replace_target
+  }
+
+  claim before TreeWriter.add_file(_, name, _, _) { name == "rom.bin" or name == "assets.inc" }
+  claim if succeeds { file_trees.save_tree_with returned _ }
+  claim never uses files except [file_trees.save_tree_with, TreeWriter.add_file]
+
   file_trees.save_tree_with(folder, extraction.options, (edit tree) => {
     tree.add_file("rom.bin", add => {
       for from in 0..@size() by bytes_per_write {
