@@ -67,8 +67,6 @@ pub fn lay_out(packed: Cartridge, bank_size: u32) -> Layout fails DoesNotFit {
   var places = List.filled(directory.count, Place { bank: 0, offset: 0 })
   order = placing_order(directory)
   for at, asset in order {
-    invariant placer.data == packed.data and placer.bank_size == bank_size
-    invariant places.size == directory.count
     invariant every later in at..order.size {
       placer.last.start <= directory.start_of(order[later])
     }

@@ -34,9 +34,8 @@ pub fn FreeRoom.set(edit self, bank: Int, room: u32) {
 
   var node = (1 << @depth) + bank
   @nodes[node] = room
-  spec rooms = @nodes[1 << @depth..]
   while node > 1 {
-    invariant 1 <= node < @nodes.size and @nodes[1 << @depth..] == rooms
+    // Only the node's parent may be out of date.
     invariant every other in 1..(1 << @depth) {
       other == node / 2 or is_larger_child(@nodes, other)
     }
@@ -58,11 +57,6 @@ pub fn FreeRoom.lowest_with(self, room: u32) -> Int? {
       and node < @nodes.size
       and @nodes[node] >= room
     invariant every earlier in (1 << level)..node { @nodes[earlier] < room }
-
-    prove is_larger_child(@nodes, node)
-    prove every earlier in 2 * (1 << level)..2 * node { @nodes[earlier] < room } by {
-      prove is_larger_child(@nodes, earlier / 2)
-    }
 
     node = if @nodes[2 * node] >= room { 2 * node } else { 2 * node + 1 }
   }

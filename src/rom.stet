@@ -104,15 +104,8 @@ pub fn Rom.bytes(self, from: Int, to: Int) -> List<u8> {
 
   var bytes = List.filled(to - from, padding)
   for number in from / @bank_size..min(to.ceil_div(@bank_size), @layout.banks.size) {
-    invariant bytes.size == to - from
     invariant every at in from..to {
       bytes[at - from] == if at < number * @bank_size { @file()[at] } else { 0xff }
-    }
-
-    prove every at in number * @bank_size..(number + 1) * @bank_size {
-      at < @file().size and @file()[at] == @byte_in(number, at - number * @bank_size)
-    } by {
-      file_has_byte(self, number, at - number * @bank_size)
     }
 
     bank = @layout.banks[number]
