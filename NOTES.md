@@ -74,4 +74,5 @@
   the one that took it), too few banks, a rom.bin of 4 GiB or more with its padding, and a folder
   that's in use. Numbers in those messages have commas, as in the summary.
 - In `rom`'s options, hex digits may be of either case, but `0X`, a sign and `_` are refused. A
-  leading zero doesn't mean octal.
+  leading zero doesn't mean octal. If an option is repeated, only its last value is looked at.
+- If only its summary can't be printed, `rom` exits with 1 but keeps the finished folder.

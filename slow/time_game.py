@@ -25,7 +25,8 @@ maker = os.path.join(os.path.dirname(__file__), "made_up_game.py")
 subprocess.run([sys.executable, maker, "game"], check=True)
 
 builds = [build for build in ["PROGRAM", "BASELINE"] if build in os.environ]
-for command in ["pack game {cart}", "list {cart}", "shares {cart}", "extract {cart} {copy}"]:
+commands = ["pack game {cart}", "list {cart}", "shares {cart}", "extract {cart} {copy}"]
+for command in commands + ["rom {cart} {copy}.rom --bank-size 0x4000"]:
     for build in builds:
         runs = []
         for number in range(ROUNDS):

@@ -132,7 +132,9 @@ spec fn has_grown(before: [PackedData], after: [PackedData]) -> Bool {
     and every b in 0..before.size { before[b].joined.is_prefix_of(after[b].joined) }
 }
 
-// The assets have to come in order of their starts.
+// The assets have to come in order of their starts. One that's within the last adds nothing, and
+// one that overlaps it adds the rest, if that fits. Any other goes whole in the lowest bank with
+// room.
 fn Placer.place(edit self, entry: Entry) -> Place {
   proved require @last.start <= entry.start, entry.end() <= @data.size, 0 < entry.size <= @bank_size
 
