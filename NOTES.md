@@ -1,8 +1,7 @@
 # Notes
 
 ## Open questions
-- Should `rom` refuse an address that the console can't reach? It "never wraps", and no refusal is
-  given for it, so a large `--base` can put an address of 2^32 or more in assets.inc.
+None.
 
 ## Rules that must always hold
 1. Every asset reads back as one unbroken slice of the cartridge, identical to the original.
@@ -23,8 +22,13 @@
     says, and no two assets have the same symbol.
 12. A ROM's used bytes are never more than the assets laid end to end, and it never has more banks
     than I allowed.
-13. `rom` never replaces a file of mine, or writes outside the folder that I named.
+13. `rom` never replaces or removes a file of mine, other than an earlier ROM's rom.bin and
+    assets.inc, or writes outside the folder that I named.
 14. `rom` takes seconds at most for 200,000 assets, however many banks they fill.
+15. I can run `rom` again into the folder that it made, and get the same two files, byte for byte, as
+    in a new folder.
+16. A refused run leaves the earlier ROM as it was, and no crash or failing disk leaves a rom.bin
+    beside another build's assets.inc.
 
 ## Other rules
 - Among overlaps of one length, the one whose bytes sort last is joined first. Then the left piece
@@ -52,7 +56,15 @@
   invalid, repeated or out of order.
 - A cartridge that comes through a pipe is held whole before it's checked, and refused at 4 GiB.
 - `extract` and `rom` need a folder that's new or empty, inside one that exists, and it can't be
-  named as `.`.
+  named as `.` or be a link. `rom` also takes one that holds an earlier ROM: a rom.bin, and an
+  assets.inc that's empty or begins with `BANK_`. Both have to be plain files, and not links.
+- Whatever else is beside an earlier ROM stays, and the two new files get the old ones' permissions.
+  If assets.inc can't be read, `rom` says why, and replaces nothing.
+- A `rom` that's killed, or whose disk fails, while it replaces an earlier ROM may leave scratch
+  files, `.partial-tree-of-…`, in the folder. rom.bin may then be missing, having been set aside as
+  `.partial-tree-of-old-rom.bin`. That counts as the folder's rom.bin, so the next run is accepted,
+  and clears the scratch files away.
+- Runs that replace the same ROM take turns, by a lock on its folder.
 - `pack` and `extract` refuse a path of more than 128 parts, as `a/b/c` has three. The other
   commands read a cartridge that has one.
 - An `extract` or a `rom` that's killed leaves a scratch folder, `.partial-tree-of-…`, beside its
@@ -73,6 +85,7 @@
   (the first in `list`'s order), two assets with one symbol (the first whose symbol is taken, after
   the one that took it), too few banks, a rom.bin of 4 GiB or more with its padding, and a folder
   that's in use. Numbers in those messages have commas, as in the summary.
+- An address of 2^32 or more is written in full, and isn't refused.
 - In `rom`'s options, hex digits may be of either case, but `0X`, a sign and `_` are refused. A
   leading zero doesn't mean octal. If an option is repeated, only its last value is looked at.
 - If only its summary can't be printed, `rom` exits with 1 but keeps the finished folder.
