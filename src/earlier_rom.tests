@@ -1,0 +1,48 @@
+import file_details
+import system { FakeDisk }
+
+with Fs, Disk, FileInfo, FileControl = FakeDisk.new()
+
+fn write_rom(addresses: Str = "BANK_A = 0\n") {
+  io.make_folders("out")
+  io.save("out/rom.bin", "old")
+  io.save("out/assets.inc", addresses)
+}
+
+fn is_found(path: Path) -> Bool { find(path) is not none }
+
+test "an earlier ROM's table is empty, or begins with BANK_" {
+  write_rom(each("", "BANK_", "BANK_ and anything else"))
+  expect is_found("out") and is_found("./out/")
+}
+
+test "a table that only nearly begins that way isn't a ROM's" {
+  write_rom(each("B", "BANK", "BANKS = 4\n", "bank_", " BANK_", "\n", "\0\0\0\0\0"))
+  expect not is_found("out")
+}
+
+test "both files have to be there, and be plain files" {
+  write_rom()
+  name = each("rom.bin", "assets.inc")
+  io.rename("out/{name}", "out/mine")
+  expect not is_found("out")
+
+  file_details.make_symlink("mine", "out/{name}")
+  expect not is_found("out")
+
+  io.remove("out/{name}")
+  io.make_folders("out/{name}")
+  expect not is_found("out")
+}
+
+test "a file, or a link to a ROM's folder, holds no ROM" {
+  write_rom()
+  file_details.make_symlink("out", "link")
+  expect not is_found("out/rom.bin") and not is_found("link") and not is_found("link/")
+}
+
+test "a table that can't be read is refused, with the reason" {
+  write_rom(each("", "BANK_"))
+  file_details.chmod("out/assets.inc", 0o200)
+  expect is_found("out") fails io.Error { reason: :denied, .. }
+}
