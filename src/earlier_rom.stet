@@ -1,37 +1,75 @@
-// Finds the ROM that an earlier run has left in a folder.
+// Finds the ROM that an earlier run has left in a folder, and replaces it.
+//
+// The user may keep other files there, so the folder can't be swapped for a new one. Nor can two
+// files be replaced in one step. So rom.bin is set aside while assets.inc changes, and is never
+// beside another build's. If the run ends there, the next one knows the folder by what's set aside.
 
 import file_trees
 import io
+import ./asset_name { scratch_prefix }
 
 pub const image_name = "rom.bin"
 pub const table_name = "assets.inc"
 
+// `pack` refuses names like these, so what a crash leaves can't end up in a cartridge.
+const new_image_name = "{scratch_prefix}new-rom.bin"
+const new_table_name = "{scratch_prefix}new-assets.inc"
+const old_image_name = "{scratch_prefix}old-rom.bin"
+
 const table_prefix = "BANK_"
 
-// A folder that has been found to hold an earlier ROM.
-pub type EarlierRom { folder: io.Folder }
+// A folder that has been found to hold an earlier ROM. Other runs wait until this is dropped.
+pub type EarlierRom { folder: io.Folder, lock: io.Lock }
 
-// Returns none if anything else is at that path.
+// Returns none if anything else is at that path, or a folder that this user can't look into.
 pub fn find(path: Path) -> EarlierRom? {
-  if not is_real_folder(path) { return none }
+  earlier = lock_folder(path) catch io.Error { reason: :not_folder | :denied, .. } { return none }
+  has_both = has_both_files(earlier.folder) catch io.Error { reason: :denied, .. } { false }
+  if has_both and is_table(earlier.folder.open(table_name)) { earlier } else { none }
+}
+
+fn lock_folder(path: Path) -> EarlierRom {
+  // This refuses a link. A stat would miss one that's named with a slash at its end.
+  file_trees.walk(path, _ => :stop)
+
   folder = io.Folder.open_to_edit(path)
-  if holds_rom(folder) { EarlierRom { folder } } else { none }
+  EarlierRom { lock: folder.lock(), folder }
 }
 
-// Unlike a stat, a walk refuses a link even if it's named with a slash at its end.
-fn is_real_folder(path: Path) -> Bool {
-  file_trees.walk(path, _ => :stop) catch io.Error { reason: :not_folder, .. } { return false }
-  true
-}
-
-fn holds_rom(folder: io.Folder) -> Bool {
-  if not has_file(folder, image_name) or not has_file(folder, table_name) { return false }
-
-  var beginning = [u8(0); table_prefix.size]
-  size = folder.open(table_name).read_at(0, edit beginning)
-  size == 0 or beginning[..size] == table_prefix.bytes
+fn has_both_files(folder: io.Folder) -> Bool {
+  has_file(folder, table_name)
+    and (has_file(folder, image_name) or has_file(folder, old_image_name))
 }
 
 fn has_file(folder: io.Folder, name: Str) -> Bool {
   folder.stat(name) is some(stat) and stat.kind is :file
+}
+
+fn is_table(file: io.File) -> Bool {
+  var beginning = [u8(0); table_prefix.size]
+  size = file.read_at(0, edit beginning)
+  size == 0 or beginning[..size] == table_prefix.bytes
+}
+
+// Neither old file is touched until both of the new ones are safely on the disk.
+pub fn EarlierRom.replace(
+  self,
+  write_image: fn(fn([u8]) fails io.Error) fails io.Error,
+  write_table: fn(fn([u8]) fails io.Error) fails io.Error,
+) {
+  // A run that was killed may have left drafts, and renames that a power cut could still undo.
+  @folder.sync()
+  @remove_drafts()
+
+  @folder.stage_with(image_name, at: new_image_name, fill: write_image)
+  @folder.stage_with(table_name, at: new_table_name, fill: write_table)
+  if @folder.exists(image_name) { @folder.rename(image_name, old_image_name) }
+  @folder.rename(new_table_name, table_name)
+  @folder.rename(new_image_name, image_name)
+  @folder.remove(old_image_name)
+}
+
+fn EarlierRom.remove_drafts(self) {
+  @folder.remove(new_image_name)
+  @folder.remove(new_table_name)
 }

@@ -1,8 +1,8 @@
 // These tests run the real main on a simulated machine.
 import crc
 import server/scenarios {
-  CommandResult, check_all_or_nothing, check_concurrent, read_file, read_file_bytes, run_command,
-  write_file,
+  CommandResult, check_all_or_nothing, check_concurrent, main_host, power_loss, read_file,
+  read_file_bytes, run_command, write_file,
 }
 import sim
 import ./cartridge { Entry }
@@ -483,24 +483,155 @@ test "wrong options for rom exit with 2" with scenarios {
   })
 }
 
-test "rom leaves a folder that's in use alone, even one that it made" with scenarios {
+test "rom leaves a folder that's in use alone" with scenarios {
   with_game(() => {
-    expect run_command("rom game.cart out").exit_code == 0
-    (target, name) = each(("out", "out"), ("game", "game"), ("game/horn", "horn"))
+    (target, name) = each(("game", "game"), ("game/horn", "horn"))
     refusal = refused("{name}: it already exists")
     expect run_command("extract game.cart {target}") == refusal
     expect run_command("rom game.cart {target} --bank-size 12") == refusal
-    expect read_file("out/rom.bin") == "dragontailspinachxy" and read_file("game/horn") == "rago"
-    expect read_file_bytes("game/rom.bin") is none
+    expect read_file("game/horn") == "rago" and read_file_bytes("game/rom.bin") is none
   })
 }
 
 test "whatever fails, rom writes both files or neither" with scenarios {
-  with_game(() => check_all_or_nothing("rom game.cart out --bank-size 12", reads: [
-    "pack out again",
-  ]))
+  with_game(() => {
+    expect run_command("rom game.cart fresh --bank-size 12").exit_code == 0
+    outcome = simulate(() => run_command("rom game.cart out --bank-size 12"))
+    if outcome.exit_code == 0 { power_loss() }
+
+    packing = run_command("pack out again")
+    if outcome.exit_code == 0 or packing != refused("out: no such file or folder") {
+      expect rom_in("out") == rom_in("fresh") and packing == run_command("pack fresh again")
+    }
+  })
+}
+
+// The second run may be replacing the first one's ROM, so the files are compared once it's done.
+test "whatever stops rom from making its folder, running it again finishes the work"
+    with scenarios {
+  with_game(() => {
+    check_all_or_nothing("rom game.cart out --bank-size 12", reads: ["list game.cart"])
+  })
 }
 
 test "of two runs of rom at once, one makes the folder" with scenarios {
-  with_game(() => check_concurrent("rom game.cart out", "rom game.cart out --bank-size 12"))
+  // The other replaces its ROM, or else is told that the folder is busy and can then be run again.
+  with_game(() => {
+    check_concurrent("rom game.cart out", "rom game.cart out --bank-size 12", busy: ["busy"])
+  })
+}
+
+const old_build = "rom game.cart out --bank-size 12 --banks 4 --base 0x8000"
+const new_build = "rom game.cart out"
+
+// Runs a test's commands once the old build has put a ROM of two assets in the folder `out`.
+fn with_earlier_rom(scene: fn()) {
+  scenarios.run(main, autostart: false, () => {
+    write_small_game()
+    expect run_command("pack small game.cart") == CommandResult { stdout: small_summary }
+    expect run_command(old_build) == CommandResult {
+      stdout: "2 assets, 18 bytes end to end, 18 bytes used, 48 bytes in 4 banks\n",
+    }
+
+    scene()
+  })
+}
+
+data RomFiles { image: List<u8>?, addresses: Text? }
+
+fn rom_in(folder: Str) -> RomFiles {
+  RomFiles {
+    image: read_file_bytes("{folder}/rom.bin"),
+    addresses: read_file("{folder}/assets.inc"),
+  }
+}
+
+const new_rom = RomFiles {
+  image: concat(["dragontailspin"]),
+  addresses: "BANK_DRAGON = 0\nADDR_DRAGON = 0\nSIZE_DRAGON = 10\n"
+    + "BANK_TUNE = 0\nADDR_TUNE = 6\nSIZE_TUNE = 8\n",
+}
+
+fn expect_new_build_works() {
+  expect run_command(new_build) == CommandResult {
+    stdout: "2 assets, 18 bytes end to end, 14 bytes used, 14 bytes in 1 bank\n",
+  }
+
+  expect rom_in("out") == new_rom
+}
+
+test "rom builds again into the folder that it made" with scenarios {
+  with_earlier_rom(() => {
+    expect_new_build_works()
+    expect run_command("rom game.cart out --bank-size 12 --banks 1")
+      == refused("the assets need 2 banks")
+    expect run_command("extract game.cart out") == refused("out: it already exists")
+    expect rom_in("out") == new_rom
+
+    // The folder holds nothing else.
+    expect run_command("pack out out.cart") == CommandResult {
+      stdout: "2 assets, 105 bytes end to end, 105 bytes packed, 166 bytes with the directory\n",
+    }
+
+    expect new_rom.addresses == run_command("cat out.cart assets.inc").stdout
+  })
+}
+
+test "rom leaves source files alone, though they're named as a ROM's are" with scenarios {
+  with_earlier_rom(() => {
+    write_file("src/rom.bin", "boot")
+    write_file("src/assets.inc", "BANKS = 4\n")
+    expect run_command("rom game.cart src") == refused("src: it already exists")
+    expect read_file("src/rom.bin") == "boot" and read_file("src/assets.inc") == "BANKS = 4\n"
+  })
+}
+
+test "whatever else is beside an earlier ROM stays" with scenarios {
+  with_earlier_rom(() => {
+    others = ["out/notes", "out/.gitignore", "out/saves/rom.bin"]
+    for path in others { write_file(path, "mine") }
+    expect_new_build_works()
+    for path in others { expect read_file(path) == "mine" }
+  })
+}
+
+test "any build over any other gives just what a first run does" with scenarios {
+  with_earlier_rom(() => {
+    write_file("nothing.cart", samples.encode([], ""))
+    builds = ["game.cart", "game.cart --bank-size 99 --base 1", "nothing.cart"]
+    expect run_command("rom {each(builds)} out").exit_code == 0
+    later = each(builds)
+    expect run_command("rom {later} out") == run_command("rom {later} fresh")
+    expect rom_in("out") == rom_in("fresh")
+  })
+}
+
+test "two runs that replace one ROM take turns" with scenarios {
+  with_earlier_rom(() => check_concurrent(new_build, "rom game.cart out --bank-size 12"))
+}
+
+test "a folder that can't be opened is refused as extract refuses it" with scenarios {
+  with_game(() => {
+    mode = each(0o000, 0o100, 0o300, 0o400, 0o500)
+    main_host().run_function(() => file_details.chmod("game", mode) catch e { panic("{e}") })
+    expect run_command("rom game.cart game") == run_command("extract game.cart game")
+  })
+}
+
+test "whatever stops rom from replacing a ROM, running it again finishes the work" with scenarios {
+  with_earlier_rom(() => check_all_or_nothing(new_build, reads: ["list game.cart"]))
+}
+
+test "whatever fails, rom.bin is never beside another build's assets.inc" with scenarios {
+  with_earlier_rom(() => {
+    old_rom = rom_in("out")
+    write_file("out/notes", "mine")
+    outcome = simulate(() => run_command(new_build))
+    if each(false, true) { power_loss() }
+
+    left = rom_in("out")
+    expect left == new_rom or (outcome.exit_code != 0 and (left == old_rom or left.image is none))
+    expect read_file("out/notes") == "mine"
+    expect_new_build_works()
+  })
 }

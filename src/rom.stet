@@ -4,9 +4,11 @@
 part proofs/rom
 
 import file_trees { TreeWriter }
+import io
 import ./banking { DoesNotFit, Layout, Place }
 import ./cartridge { Cartridge, Directory }
 import ./chip { Chip }
+import ./earlier_rom { image_name, table_name }
 import ./extraction
 import ./symbols { SameSymbol }
 
@@ -150,8 +152,31 @@ fn add_line(edit lines: List<u8>, prefix: [u8], symbol: [u8], value: Int) {
 
 const bytes_per_write = 256 << 10
 
-// The folder appears whole or not at all, and only if its name is free or it's empty.
+fn Rom.write_image<E>(self, add: fn([u8]) fails E) {
+  for from in 0..@size() by bytes_per_write {
+    add(@bytes(from, min(from + bytes_per_write, @size())))
+  }
+}
+
+fn Rom.write_table<E>(self, add: fn([u8]) fails E) {
+  for asset in 0..@directory.count { add(@lines(asset)) }
+}
+
+// The folder has to be new or empty, or hold an earlier ROM.
 pub fn Rom.save(self, folder: Path) {
+  // The tree writer goes first, since another run could make the folder just after a look at it.
+  @save_new(folder) catch refusal {
+    if refusal.code != "exists" { fail refusal }
+    earlier = earlier_rom.find(folder) else fail refusal
+    earlier.replace(add => @write_image(add), add => @write_table(add))
+
+    // The run that made the folder may have failed before its name was safely on the disk.
+    io.sync_parent(folder)
+  }
+}
+
+// The folder appears whole or not at all, and only if its name is free or it's empty.
+fn Rom.save_new(self, folder: Path) {
   claim before file_trees.save_tree_with(to, options, _) {
     to == folder and not options.replace_target
   }
@@ -161,14 +186,7 @@ pub fn Rom.save(self, folder: Path) {
   claim never uses files except [file_trees.save_tree_with, TreeWriter.add_file]
 
   file_trees.save_tree_with(folder, extraction.options, (edit tree) => {
-    tree.add_file("rom.bin", add => {
-      for from in 0..@size() by bytes_per_write {
-        add(@bytes(from, min(from + bytes_per_write, @size())))
-      }
-    })
-
-    tree.add_file("assets.inc", add => {
-      for asset in 0..@directory.count { add(@lines(asset)) }
-    })
+    tree.add_file(image_name, add => @write_image(add))
+    tree.add_file(table_name, add => @write_table(add))
   })
 }
