@@ -61,12 +61,50 @@ pub fn EarlierRom.replace(
   @folder.sync()
   @remove_drafts()
 
-  @folder.stage_with(image_name, at: new_image_name, fill: write_image)
-  @folder.stage_with(table_name, at: new_table_name, fill: write_table)
-  if @folder.exists(image_name) { @folder.rename(image_name, old_image_name) }
-  @folder.rename(new_table_name, table_name)
+  {
+    @write_draft(image_name, new_image_name, write_image)
+    @write_draft(table_name, new_table_name, write_table)
+    @install_drafts()
+  } catch failure {
+    // The first failure is the one to report. The next run removes what this one can't.
+    @remove_drafts() catch _ {}
+    fail failure
+  }
+}
+
+// A failure names the file that the user knows, and not its draft.
+fn EarlierRom.write_draft(
+  self,
+  name: Str,
+  draft_name: Str,
+  write: fn(fn([u8]) fails io.Error) fails io.Error,
+) {
+  @folder.stage_with(name, at: draft_name, fill: write) catch failure {
+    fail @folder.error(name, failure.reason)
+  }
+}
+
+fn EarlierRom.install_drafts(self) {
+  had_image = @folder.exists(image_name)
+  {
+    if had_image { @folder.rename(image_name, old_image_name) }
+    @folder.rename(new_table_name, table_name)
+  } catch failure {
+    // An image that an earlier run set aside may not belong to this table.
+    if had_image {
+      @put_image_back() catch _ {}
+    }
+
+    fail failure
+  }
+
   @folder.rename(new_image_name, image_name)
   @folder.remove(old_image_name)
+}
+
+// A rename can fail after it has taken effect, so only the draft shows that the table is still old.
+fn EarlierRom.put_image_back(self) {
+  if @folder.exists(new_table_name) { @folder.rename_new(old_image_name, image_name) }
 }
 
 fn EarlierRom.remove_drafts(self) {

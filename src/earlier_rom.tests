@@ -46,3 +46,45 @@ test "a table that can't be read is refused, with the reason" {
   file_details.chmod("out/assets.inc", 0o200)
   expect is_found("out") fails io.Error { reason: :denied, .. }
 }
+
+// Both files get the build's name.
+fn rebuild(build: Str) {
+  earlier = find("out") else panic("the folder is no longer taken for a ROM's")
+  earlier.replace(add => add(build), add => add("BANK_{build}"))
+}
+
+fn expect_no_mix() {
+  if io.exists("out/rom.bin") {
+    expect io.read_text("out/assets.inc") == "BANK_{io.read_text("out/rom.bin")}"
+  }
+}
+
+test "a failed run and then a power cut in the next leave no mix, and a folder to build into" {
+  write_rom("BANK_old")
+  failing_change = each(0..=30)
+  Fs.failing_changes = [failing_change]
+  rebuild("first") catch _ { expect failing_change < 30 }  // So no change was left out.
+  Fs.failing_changes = []
+  expect_no_mix()
+
+  last_change = each(0..=30)
+  Disk.power_loss_after = last_change
+  rebuild("second") catch _ { expect last_change < 30 }
+  Disk.restart(each(0..4))
+  expect_no_mix()
+
+  rebuild("third")
+  expect_no_mix()
+  expect io.read_text("out/rom.bin") == "third"
+    and io.list_names("out") == ["assets.inc", "rom.bin"]
+}
+
+test "a run that fails before the table has changed puts rom.bin back" {
+  write_rom("BANK_old")
+  Fs.failing_changes = [each(0..=30)]
+  rebuild("new") catch _ {}
+  if io.read_text("out/assets.inc") == "BANK_old" {
+    expect io.read_text("out/rom.bin") == "old"
+      and io.list_names("out") == ["assets.inc", "rom.bin"]
+  }
+}

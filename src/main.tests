@@ -635,3 +635,19 @@ test "whatever fails, rom.bin is never beside another build's assets.inc" with s
     expect_new_build_works()
   })
 }
+
+test "a ROM that the disk has no room for leaves the earlier one, and nothing else" with scenarios {
+  with_earlier_rom(() => {
+    (old_rom, old_packing) = (rom_in("out"), run_command("pack out again"))
+
+    // There may be room for rom.bin, but there's none for assets.inc.
+    free_bytes = each(0, 5, 20)
+    main_host().edit_disk(disk => { disk.free_bytes = free_bytes })
+    outcome = run_command(new_build)
+    expect outcome
+      == refused("out/{if free_bytes < 14 { "rom.bin" } else { "assets.inc" }}: the disk is full")
+
+    main_host().edit_disk(disk => { disk.free_bytes = 1_000_000 })
+    expect rom_in("out") == old_rom and run_command("pack out again") == old_packing
+  })
+}
