@@ -23,22 +23,20 @@ pub type EarlierRom { folder: io.Folder, lock: io.Lock }
 
 // Returns none if anything else is at that path, or a folder that this user can't look into.
 pub fn find(path: Path) -> EarlierRom? {
-  earlier = lock_folder(path) catch io.Error { reason: :not_folder | :denied, .. } { return none }
-  has_both = has_both_files(earlier.folder) catch io.Error { reason: :denied, .. } { false }
-  if has_both and is_table(earlier.folder.open(table_name)) { earlier } else { none }
+  earlier =
+    try (lock_with_both_files(path) catch io.Error { reason: :not_folder | :denied, .. } { none })
+  if is_table(earlier.folder.open(table_name)) { earlier } else { none }
 }
 
-fn lock_folder(path: Path) -> EarlierRom {
+fn lock_with_both_files(path: Path) -> EarlierRom? {
   // This refuses a link. A stat would miss one that's named with a slash at its end.
   file_trees.walk(path, _ => :stop)
 
   folder = io.Folder.open_to_edit(path)
-  EarlierRom { lock: folder.lock(), folder }
-}
-
-fn has_both_files(folder: io.Folder) -> Bool {
-  has_file(folder, table_name)
-    and (has_file(folder, image_name) or has_file(folder, old_image_name))
+  lock = folder.lock()
+  image = if folder.exists(image_name) { image_name } else { old_image_name }
+  if not has_file(folder, image) or not has_file(folder, table_name) { return none }
+  EarlierRom { folder, lock }
 }
 
 fn has_file(folder: io.Folder, name: Str) -> Bool {

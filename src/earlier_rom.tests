@@ -35,6 +35,15 @@ test "both files have to be there, and be plain files" {
   expect not is_found("out")
 }
 
+test "a rom.bin that was set aside counts, unless something else has taken its name" {
+  write_rom()
+  io.rename("out/rom.bin", "out/.partial-tree-of-old-rom.bin")
+  expect is_found("out")
+
+  file_details.make_symlink("mine", "out/rom.bin")
+  expect not is_found("out")
+}
+
 test "a file, or a link to a ROM's folder, holds no ROM" {
   write_rom()
   file_details.make_symlink("out", "link")
