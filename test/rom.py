@@ -1,13 +1,15 @@
 #!/usr/bin/env python3
 # Makes ROMs of 200,000 assets with the built program, and reads each back as the game's code would.
 # The cartridges are written here, so their assets can lie in any way that the format allows.
+# Each ROM replaces the one before it.
 import os
 import random
-import shutil
 import struct
 import subprocess
 import time
 import zlib
+from concurrent.futures import ThreadPoolExecutor
+from pathlib import Path
 
 COUNT = 200_000
 MAX_SECONDS = 10
@@ -67,7 +69,6 @@ def check(shape, slices, data, bank_size, used, banks, *options):
         assert stated_size == size and 0 <= address - BASE <= bank_size - size
         copies.add((bank * bank_size + address - BASE, start, size))
     assert all(rom[at : at + size] == data[start : start + size] for at, start, size in copies)
-    shutil.rmtree("out")
 
 
 # No asset has a byte that looks like padding.
@@ -104,3 +105,43 @@ for link, target in [("to_empty", "empty"), ("to_nothing", "nothing")]:
     expect_refusal(f"{link}: it already exists", link)
 assert os.listdir("empty") == []
 assert run_rom("empty") == (0, "1 asset, 1 byte end to end, 1 byte used, 1 byte in 1 bank\n", "")
+
+
+def files_in(folder):
+    return {path.name: path.read_bytes() for path in Path(folder).iterdir()}
+
+
+# An earlier ROM isn't replaced by way of a link or a dot, which a first run refuses too.
+earlier = files_in("out")
+os.symlink("out", "to_rom")
+for link in ["to_rom", "to_rom/", "to_rom/./"]:
+    expect_refusal("to_rom: it already exists", link)
+expect_refusal("out/.: the path or the operation is invalid", "out/.")
+assert files_in("out") == earlier
+
+# The folder stays the same one, with the user's files. A hard link keeps the old bytes.
+inode = os.stat("out").st_ino
+os.link("out/rom.bin", "out/release.bin")
+os.chmod("out/rom.bin", 0o400)
+for folder in ["out", "out/", os.path.abspath("out")]:
+    assert run_rom(folder)[0] == 0
+    assert files_in("out") == files_in("empty") | {"release.bin": earlier["rom.bin"]}
+assert os.stat("out").st_ino == inode and os.stat("out/rom.bin").st_mode & 0o777 == 0o400
+os.remove("out/release.bin")
+
+# An earlier ROM may be of any size. This one is sparse, and takes no room.
+for name in ["rom.bin", "assets.inc"]:
+    os.truncate(f"empty/{name}", 500 << 30)
+assert run_rom("empty")[0] == 0 and files_in("empty") == files_in("out")
+
+# Runs at the same time all succeed, and both files are the last one's.
+with ThreadPoolExecutor(8) as pool:
+    runs = pool.map(lambda n: run_rom("out", "--bank-size", str(n), "--base", str(n)), range(1, 25))
+    assert [(code, errors) for code, _, errors in runs] == [(0, "")] * 24
+last = files_in("out")
+assert len(last) == 2 and b"ADDR_C3A9_000000 = %d\n" % len(last["rom.bin"]) in last["assets.inc"]
+
+# Nothing is read from a pipe.
+os.remove("out/assets.inc")
+os.mkfifo("out/assets.inc")
+expect_refusal("out: it already exists", "out")
