@@ -23,6 +23,18 @@ pub type EarlierRom { folder: io.Folder, lock: io.Lock }
 
 // Returns none if anything else is at that path, or a folder that this user can't look into.
 pub fn find(path: Path) -> EarlierRom? {
+  claim never uses files except [files.read, io.Folder.open_to_edit, io.Folder.lock]
+  claim before io.Folder.open_to_edit(opened) { opened == path }
+
+  // A folder only passes if its assets.inc was read, and is empty or begins as a table does.
+  claim every contents: List<u8> {
+    if succeeds
+        and result is some(found)
+        and io.holds(found.folder.name_of("assets.inc"), contents) {
+      contents.is_empty() or (contents.size >= 5 and contents[..5] == "BANK_")
+    }
+  }
+
   earlier =
     try (lock_with_both_files(path) catch io.Error { reason: :not_folder | :denied, .. } { none })
   if is_table(earlier.folder.open(table_name)) { earlier } else { none }
@@ -55,6 +67,49 @@ pub fn EarlierRom.replace(
   write_image: fn(fn([u8]) fails io.Error) fails io.Error,
   write_table: fn(fn([u8]) fails io.Error) fails io.Error,
 ) {
+  // Nothing is touched but the two files and scratch files, all in this folder.
+  claim before io.Folder.stage_with(folder, _, at, _, _, drafts, _) {
+    identical(folder, @folder) and drafts is none and is_scratch(at)
+  }
+
+  claim before io.Folder.remove(folder, name, _) { identical(folder, @folder) and is_scratch(name) }
+  claim before io.Folder.rename(folder, from, to, _, into) {
+    identical(folder, @folder) and into is none and is_ours(from) and is_ours(to)
+  }
+
+  claim before io.Folder.rename_new(folder, from, to, _, into) {
+    identical(folder, @folder) and into is none and is_scratch(from) and to == "rom.bin"
+  }
+
+  claim never uses files except [
+    files.read,
+    io.Folder.sync,
+    io.Folder.stage_with,
+    io.Folder.remove,
+    io.Folder.rename,
+    io.Folder.rename_new,
+    write_image,
+    write_table,
+  ]
+
+  // Nothing moves until both drafts are written. assets.inc only changes once rom.bin is out of the
+  // way, and the new rom.bin only comes after it. Each move is synced, to keep that order.
+  claim before io.Folder.rename(_, _, to, durable, _) {
+    durable
+      and io.Folder.stage_with(at: new_image_name, durable: true) returned _
+      and io.Folder.stage_with(at: new_table_name, durable: true) returned _
+      and (if to == "assets.inc" {
+        io.Folder.exists(path: "rom.bin") returned false
+          or io.Folder.rename(from: "rom.bin") returned _
+      })
+      and if to == "rom.bin" { io.Folder.rename(to: "assets.inc") returned _ }
+  }
+
+  claim if succeeds {
+    io.Folder.rename(from: new_table_name, to: "assets.inc") returned _
+      and io.Folder.rename(from: new_image_name, to: "rom.bin") returned _
+  }
+
   // A run that was killed may have left drafts, and renames that a power cut could still undo.
   @folder.sync()
   @remove_drafts()
@@ -68,6 +123,12 @@ pub fn EarlierRom.replace(
     @remove_drafts() catch _ {}
     fail failure
   }
+}
+
+spec fn is_scratch(name: Str) -> Bool { name.starts_with(".partial-tree-of-") }
+
+spec fn is_ours(name: Str) -> Bool {
+  name == "rom.bin" or name == "assets.inc" or is_scratch(name)
 }
 
 // A failure names the file that the user knows, and not its draft.

@@ -8,7 +8,7 @@ import io
 import ./banking { DoesNotFit, Layout, Place }
 import ./cartridge { Cartridge, Directory }
 import ./chip { Chip }
-import ./earlier_rom { image_name, table_name }
+import ./earlier_rom { EarlierRom, image_name, table_name }
 import ./extraction
 import ./symbols { SameSymbol }
 
@@ -164,6 +164,24 @@ fn Rom.write_table<E>(self, add: fn([u8]) fails E) {
 
 // The folder has to be new or empty, or hold an earlier ROM.
 pub fn Rom.save(self, folder: Path) {
+  claim before file_trees.save_tree_with(to, options, _) {
+    to == folder and not options.replace_target
+  }
+
+  claim before TreeWriter.add_file(_, name, _, _) { name == "rom.bin" or name == "assets.inc" }
+  claim before earlier_rom.find(path) { path == folder }
+  claim if succeeds {
+    file_trees.save_tree_with returned _ or EarlierRom.replace returned _
+  }
+
+  claim never uses files except [
+    file_trees.save_tree_with,
+    TreeWriter.add_file,
+    earlier_rom.find,
+    EarlierRom.replace,
+    io.sync_parent,
+  ]
+
   // The tree writer goes first, since another run could make the folder just after a look at it.
   @save_new(folder) catch refusal {
     if refusal.code != "exists" { fail refusal }
@@ -177,14 +195,6 @@ pub fn Rom.save(self, folder: Path) {
 
 // The folder appears whole or not at all, and only if its name is free or it's empty.
 fn Rom.save_new(self, folder: Path) {
-  claim before file_trees.save_tree_with(to, options, _) {
-    to == folder and not options.replace_target
-  }
-
-  claim before TreeWriter.add_file(_, name, _, _) { name == "rom.bin" or name == "assets.inc" }
-  claim if succeeds { file_trees.save_tree_with returned _ }
-  claim never uses files except [file_trees.save_tree_with, TreeWriter.add_file]
-
   file_trees.save_tree_with(folder, extraction.options, (edit tree) => {
     tree.add_file(image_name, add => @write_image(add))
     tree.add_file(table_name, add => @write_table(add))
