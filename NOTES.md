@@ -1,7 +1,8 @@
 # Notes
 
 ## Open questions
-None.
+- Should `rom` refuse to replace a rom.bin or an assets.inc that's read-only? The ticket gives no
+  such refusal, so it's replaced, and the new file is read-only too.
 
 ## Rules that must always hold
 1. Every asset reads back as one unbroken slice of the cartridge, identical to the original.
@@ -64,7 +65,8 @@ None.
   files, `.partial-tree-of-…`, in the folder. rom.bin may then be missing, having been set aside as
   `.partial-tree-of-old-rom.bin`. That counts as the folder's rom.bin, so the next run is accepted,
   and clears the scratch files away.
-- Runs that replace the same ROM take turns, by a lock on its folder.
+- Runs that replace the same ROM take turns, by a lock on its folder. Of two that are making a new
+  folder at once, one may be refused as busy.
 - `pack` and `extract` refuse a path of more than 128 parts, as `a/b/c` has three. The other
   commands read a cartridge that has one.
 - An `extract` or a `rom` that's killed leaves a scratch folder, `.partial-tree-of-…`, beside its

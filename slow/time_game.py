@@ -26,7 +26,9 @@ subprocess.run([sys.executable, maker, "game"], check=True)
 
 builds = [build for build in ["PROGRAM", "BASELINE"] if build in os.environ]
 commands = ["pack game {cart}", "list {cart}", "shares {cart}", "extract {cart} {copy}"]
-for command in commands + ["rom {cart} {copy}.rom --bank-size 0x4000"]:
+
+# The second `rom` replaces what the first one made.
+for command in commands + ["rom {cart} {copy}.rom --bank-size 0x4000"] * 2:
     for build in builds:
         runs = []
         for number in range(ROUNDS):
