@@ -62,3 +62,50 @@ Each of these was seen. None breaks a written rule, but each could hurt a user.
   folder that has only a `.gitkeep`. Both follow the ticket.
 - **`rom` waits in silence for a lock that any program has on the folder.** So `flock out cartpack rom
   game.cart out` hangs when out holds an earlier ROM.
+
+## 2027-01-06, at ba41180
+This looked where the review above didn't, and found one more small bug. The code hasn't changed
+since, so that review's bugs and questions are still open.
+
+### What was tried
+- 17,000 random games of up to 600 assets, against a new model of the greedy packer and its ties.
+  Their sizes lay at the edges of the sieve's windows and blocks, and they had long runs, repeats and
+  strings made for their hashes to collide. Every byte and every start matched.
+- 600 cartridges from another writer, with assets at the edges of the parts that `shares` reads. Both
+  reports matched a model, with and without `--at-least`, and so did the full one through a pipe.
+- Eleven repetitive games of 1 to 38 MB, each packed in under a second. A report of 134 million
+  lines took 6 s. One asset of 2.2 GB came back whole, and so did a game of 100,000 folders.
+- Every Unicode character in a name, and names like options or another system's devices. Whatever
+  `pack` accepted came back. It also refuses the private characters U+10FE80 to U+10FEFF.
+- One core, too few threads or open files, a limit on file size, and a full or closed standard
+  output. Each run either worked or failed with a message.
+- Lasting errors injected on one asset or subfolder, and files and folders renamed during a pack.
+  An asset was only left out when the system said that it, or its folder, was gone.
+- Owners and modes across rebuilds, a group's shared folder, hard-linked backups of a ROM, and `..`
+  after a link.
+
+### Bugs
+**3. After an interrupted rebuild, the next one drops rom.bin's permissions.** A private ROM becomes
+readable by everyone, with no warning. It's unlikely: it takes a Ctrl-C, a kill or a disk fault in
+the moment when rom.bin is set aside. With the cartridge above, and a umask of 022:
+
+    cartpack rom game.cart out; chmod 600 out/*
+    strace -o /dev/null -e inject=renameat:signal=KILL:when=2 cartpack rom game.cart out
+    cartpack rom game.cart out; stat -c '%a %n' out/*
+
+- Right: both files are 600, as after any other rebuild. NOTES.md says that "the two new files get
+  the old ones' permissions", and that a rom.bin that was set aside "counts as the folder's rom.bin".
+- Seen: the last run succeeds. assets.inc is 600, but rom.bin is 644, though the one that was set
+  aside was still 600. The owner and the group go too: as root, a rom.bin of 1000:1001 and mode 660
+  became 0:0 and 644, where an ordinary rebuild kept all three.
+
+### For the owner to decide
+Each of these was seen. None breaks a written rule, but each could hurt a user.
+- **A `.git` folder in the game ends up on the chip.** After `git init` and `git add .` in a game of
+  two assets and 14 bytes, the ROM had 22 assets and 24,180 bytes, git's objects among them. Only the
+  summary's numbers hint at it. NOTES.md says that hidden files are packed. Should they be?
+- **An asset that an editor is saving in place can be packed as empty,** with no warning. That
+  happened in 7 of 300 packs while one was being rewritten over and over, and never when it was saved
+  by a rename. It matters if a watcher runs `pack` on each change.
+- **A long, steady tone slows packing as a long blank does,** and NOTES.md only excuses a blank. One
+  square wave of 4.4 MB took a game of 50 MB from 0.09 s and 65 MB to 3.3 s and 980 MB.
