@@ -313,6 +313,30 @@ test "pack finds files of any size, in order of their whole paths" with scenario
   })
 }
 
+test "pack leaves out what's hidden" with scenarios {
+  with_tool(() => {
+    write_small_game()
+    write_file("small/.git/HEAD", "ref: refs/heads/main\n")
+    write_file("small/.gitignore", "*.bak\n")
+    write_file("small/sprites/.dragon.swp", "draft")
+    write_file("small/.build/rom.bin", "old")
+    write_file("small/.build/assets.inc", "BANK_OLD = 0\n")
+    expect run_command("pack small game.cart") == CommandResult { stdout: small_summary }
+  })
+}
+
+test "the packed folder's own name may be hidden" with scenarios {
+  with_tool(() => {
+    write_file(".game/boot.v1/rom.bin", "boot")
+    write_file(".game/boot.v1/assets.inc", "BANKS = 4\n")
+    write_file(".game/.notes", "todo")
+    expect run_command("pack {each(".game", "./.game/.", ".game/boot.v1/..")} game.cart")
+      == CommandResult {
+        stdout: "2 assets, 14 bytes end to end, 14 bytes packed, 91 bytes with the directory\n",
+      }
+  })
+}
+
 test "pack refuses what an interrupted extract has left in the folder" with scenarios {
   with_tool(() => {
     name = ".partial-tree-of-levels/tree/cave"
