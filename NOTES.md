@@ -30,6 +30,7 @@
     in a new folder.
 16. A refused run leaves the earlier ROM as it was, and no crash or failing disk leaves a rom.bin
     beside another build's assets.inc.
+17. A cartridge that `pack` makes has every file below my folder that isn't hidden, and none that is.
 
 ## Other rules
 - Among overlaps of one length, the one whose bytes sort last is joined first. Then the left piece
@@ -39,9 +40,9 @@
 - An asset that another begins with lies at the start of the first such asset, in order of their
   bytes. Any other that's inside some lies in the one that has it nearest its start, and then the
   first.
-- `pack` takes every file below the folder, hidden ones too. It refuses a link or a special file, a
-  name that isn't UTF-8 or has control characters or marks that change the direction of text, and a
-  cartridge that would be inside the folder, even through a link.
+- Unless it's hidden, `pack` refuses a link or a special file, and a name that isn't UTF-8 or has
+  control characters or marks that change the direction of text. It refuses a cartridge that would
+  be inside the folder, even through a link or under a hidden name.
 - Empty folders, modes and times aren't kept.
 - `pack` refuses to replace a file whose beginning can't be read, even if it's empty. A link is judged
   by the file that it leads to. A fault in the packed folder is reported before any such refusal.
@@ -70,8 +71,8 @@
 - `pack` and `extract` refuse a path of more than 128 parts, as `a/b/c` has three. The other
   commands read a cartridge that has one.
 - An `extract` or a `rom` that's killed leaves a scratch folder, `.partial-tree-of-…`, beside its
-  target. `pack` refuses a file with such a name in its path, in capitals too. So does `extract`, in
-  a cartridge from elsewhere, whose assets `cat` and `rom` can still read.
+  target. `pack` refuses such a name, in capitals too, and even an empty folder's. So does `extract`,
+  in a cartridge from elsewhere, whose assets `cat` and `rom` can still read.
 - `extract` may sync the whole disk. It does so several times while it writes a cartridge of 256
   assets or more, and so waits for what other programs have written there.
 - Assets share bytes only if they lie on the same bytes of the cartridge. Equal bytes in two places

@@ -1,4 +1,4 @@
-// Reads every file below a folder, on all cores.
+// Reads every file below a folder, other than what's hidden, on all cores.
 //
 // Nearly all of the time goes to system calls, so the first attempt reads the files without asking
 // for all their sizes beforehand. If that meets anything unusual, or a great many bytes, the second
@@ -7,7 +7,7 @@
 import cores
 import io
 import unix { FileInfo }
-import ./asset_name { TooDeep, is_scratch, is_too_deep, stays_inside }
+import ./asset_name { TooDeep, is_left_out, is_scratch, is_too_deep, stays_inside }
 import ./byte_strings { ByteStrings, TooLarge, max_total_size }
 import ./sorting
 
@@ -17,7 +17,7 @@ pub data Assets { names: ByteStrings, contents: ByteStrings }
 // A link or a special file. To pass over one would make a cartridge that lacks an asset.
 pub data NotPlain { path: Text }
 
-// A file that an unfinished extract has left, or one that's named so. It couldn't be extracted.
+// Something that an unfinished extract has left, or that's named so. It couldn't be extracted.
 pub data InScratch { name: Text }
 
 // How many bytes may be read, in one batch and in all.
@@ -38,7 +38,9 @@ pub fn read(path: Path) -> Assets {
 
 // Returns the names of the files, unless they can't all be packed.
 fn survey(folder: io.Folder) -> ByteStrings {
-  all = folder.walk(enter: path => not is_too_deep(path))
+  all = folder
+    .walk(enter: path => not is_too_deep(path) and not is_left_out(split_path(path).1))
+    .filter(entry => not is_left_out(split_path(entry.name).1))
   if all.first_where(entry => is_too_deep(entry.name)) is some(entry) {
     fail TooDeep { path: entry.name }
   }
@@ -49,8 +51,9 @@ fn survey(folder: io.Folder) -> ByteStrings {
     fail NotPlain { path: folder.name_of(entry.name) }
   }
 
-  if entries.first_where(entry => entry.name.split('/').any(part => is_scratch(part)))
-      is some(entry) {
+  // A scratch folder is only named if there's no file to name.
+  scratch = all.filter(entry => entry.name.split('/').any(part => is_scratch(part)))
+  if scratch.min_by(entry => entry.stat.kind is :folder) is some(entry) {
     fail InScratch { name: entry.name }
   }
 
@@ -92,12 +95,13 @@ fn list_quickly(top: io.Folder) -> ByteStrings {
 }
 
 fn list_folder(folder: io.Folder) -> Listing {
-  var names = ByteStrings()
+  var names = ByteStrings(), is_first = true
   loop {
-    :ok(entries) =
-      FileInfo.read_names(folder.handle, names.count() == 0) else fail folder.error("", :other)
+    :ok(entries) = FileInfo.read_names(folder.handle, is_first) else fail folder.error("", :other)
     if entries.is_empty() { break }
+    is_first = false
     for entry in entries {
+      if is_left_out(entry.name) { continue }
       if entry.kind is not :file | :folder { fail folder.error("", :not_file) }
       if is_scratch(entry.name) { fail folder.error("", :invalid) }
       slash = if entry.kind is :folder { "/" } else { "" }

@@ -108,3 +108,6 @@ pub const scratch_prefix = ".partial-tree-of-"
 pub fn is_scratch(part: [u8]) -> Bool {
   part.first_items(scratch_prefix.size).equals_no_case_ascii(scratch_prefix)
 }
+
+// Whether `pack` passes over a file or a folder of this name. It refuses a scratch name instead.
+pub fn is_left_out(part: [u8]) -> Bool { part.starts_with(".") and not is_scratch(part) }

@@ -26,7 +26,7 @@ import ./symbols
 data Options { command: Command }
 
 type Command =
-  | pack(folder: cli.File, cartridge: cli.File)       // pack every file below a folder
+  | pack(folder: cli.File, cartridge: cli.File)       // pack a folder's files, but no hidden ones
   | list(cartridge: cli.File)                         // show where each asset lies
   | extract(cartridge: cli.File, folder: cli.File)    // write every asset into a new folder
   | cat(cartridge: cli.File, asset: Text)             // write one asset to standard output

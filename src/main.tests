@@ -382,8 +382,27 @@ test "whatever pack takes, extract gives back" (folders: List<OddPart>, file: Od
     with scenarios {
   with_tool(() => {
     parts = folders.last_items(3) + [file]
-    expect is_packed_and_given_back(parts.map(part => part.text).join("/"))
-      == parts.all(part => part.is_ordinary)
+    name = parts.map(part => part.text).join("/")
+    if parts.first_where(part => part.text.starts_with(".")) is some(first) and first.is_ordinary {
+      write_file("odd/{name}", "x")
+      expect run_command("pack odd cart").stdout.starts_with("0 assets,")
+    } else {
+      expect is_packed_and_given_back(name) == parts.all(part => part.is_ordinary)
+    }
+  })
+}
+
+test "a cartridge that already has hidden names gives them back" (
+  folders: List<OddPart>,
+  file: OddPart,
+) with scenarios {
+  with_tool(() => {
+    parts = folders.last_items(3) + [file]
+    name = parts.map(part => part.text).join("/")
+    write_file("cart", samples.encode([Entry { name, start: 0, size: 1 }], "x"))
+    expect run_command("extract cart out").exit_code == Int(parts.any(part => not part.is_ordinary))
+    expect (read_file("out/{name}") == "x") == parts.all(part => part.is_ordinary)
+    expect run_command("rom cart chip").exit_code == 0 and read_file("chip/rom.bin") == "x"
   })
 }
 

@@ -110,7 +110,6 @@ mkdir -p many/a/b blank_folder
 for i in $(seq 100); do
   for name in "many/$i" "many/a/$i" "many/a/b/$i"; do echo "$name" > "$name"; done
 done
-: > many/a/.hidden
 : > many/a/empty
 "$PROGRAM" pack many cart
 for target in many_copy blank_folder/ "$(printf '%0250d' 1)"; do
@@ -121,13 +120,33 @@ done
 expect_refusal exists extract cart many
 : > many/a/.partial-tree-of-x
 expect_refusal 'unfinished extracts' pack many cart
+rm many/a/.partial-tree-of-x
 
-# Another packer may still make such a cartridge.
-mv many/a/.partial-tree-of-x many/a/.partial-tree-oo-x
-"$PROGRAM" pack many cart
-python3 -c 'import sys, zlib
-body = open("cart", "rb").read()[:-4].replace(b"-oo-", b"-of-")
+# Makes the cartridge `foreign`, as another packer may, with this hidden file added to many/a.
+pack_with_hidden() {
+  : > "many/a/+${1#.}"
+  "$PROGRAM" pack many cart
+  mv "many/a/+${1#.}" "many/a/$1"
+  python3 -c 'import sys, zlib
+body = open("cart", "rb").read()[:-4].replace(b"a/+", b"a/.")
 sys.stdout.buffer.write(body + zlib.crc32(body).to_bytes(4, "little"))' > foreign
+}
+
+pack_with_hidden .hidden
+"$PROGRAM" extract foreign with_hidden
+diff -r many with_hidden
+
+pack_with_hidden .partial-tree-of-x
 expect_refusal .partial-tree-of-x extract foreign refused
 [ ! -e refused ]
 [ ! -e .partial-tree-of-refused ]
+
+# Nothing that's hidden is a fault, and a folder may have more of it than one look returns.
+"$PROGRAM" pack wide wide.cart
+mkdir -p "wide/.deep/$(printf 'd/%.0s' $(seq 130))"
+mkfifo wide/.pipe
+truncate -s 4G wide/.huge
+(cd wide && touch "$(printf '.\377')" $(seq -f .%g 5000))
+timeout 20 "$PROGRAM" pack wide cart 2> err
+cmp cart wide.cart
+[ ! -s err ]
