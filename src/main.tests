@@ -694,3 +694,37 @@ test "a ROM that the disk has no room for leaves the earlier one, and nothing el
     expect rom_in("out") == old_rom and run_command("pack out again") == old_packing
   })
 }
+
+fn holds_rom(folder: Str) -> CommandResult {
+  refused("{folder}: it holds a ROM, so move it out of the game")
+}
+
+test "a ROM isn't packed into the next one" with scenarios {
+  with_earlier_rom(() => {
+    packed = read_file_bytes("game.cart")
+    expect run_command("rom game.cart small/out").exit_code == 0
+    expect run_command("pack {each("small", "small/")} game.cart") == holds_rom("small/out")
+    expect read_file_bytes("game.cart") == packed
+    expect run_command("pack small/out out.cart").exit_code == 0
+  })
+}
+
+test "a ROM in the game is reported after the folder's other faults, and before the cartridge's"
+    with scenarios {
+  with_earlier_rom(() => {
+    expect run_command("rom game.cart small/out").exit_code == 0
+    write_file("notes", "mine")
+    expect run_command("pack small notes") == holds_rom("small/out")
+
+    (name, message) = each(
+      ("z\t", "z\u{fffd}: a name has to be UTF-8, with no control characters"),
+      (
+        "z/.partial-tree-of-x",
+        "z/.partial-tree-of-x: names that begin with .partial-tree-of- are for unfinished extracts",
+      ),
+    )
+
+    write_file("small/{name}", "x")
+    expect run_command("pack small game.cart") == refused(message)
+  })
+}
