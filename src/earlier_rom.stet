@@ -6,6 +6,7 @@
 
 import file_trees
 import io
+import ./asset_folder { Assets }
 import ./asset_name { scratch_prefix }
 
 pub const image_name = "rom.bin"
@@ -31,7 +32,7 @@ pub fn find(path: Path) -> EarlierRom? {
     if succeeds
         and result is some(found)
         and io.holds(found.folder.name_of("assets.inc"), contents) {
-      contents.is_empty() or (contents.size >= 5 and contents[..5] == "BANK_")
+      is_table_text(contents)
     }
   }
 
@@ -59,6 +60,22 @@ fn is_table(file: io.File) -> Bool {
   var beginning = [u8(0); table_prefix.size]
   size = file.read_at(0, edit beginning)
   size == 0 or beginning[..size] == table_prefix.bytes
+}
+
+spec fn is_table_text(contents: [u8]) -> Bool {
+  contents.is_empty() or (contents.size >= 5 and contents[..5] == "BANK_")
+}
+
+// Whether two of the assets are an earlier ROM in a subfolder.
+pub spec fn is_among(assets: Assets) -> Bool {
+  any addresses in 0..assets.names.count() {
+    assets.names.at(addresses).strip_suffix("/assets.inc") is some(folder)
+      and addresses < assets.contents.count()
+      and is_table_text(assets.contents.at(addresses))
+      and any image in 0..assets.names.count() {
+        assets.names.at(image).strip_suffix("/rom.bin") == folder
+      }
+  }
 }
 
 // Neither old file is touched until both of the new ones are safely on the disk.

@@ -16,6 +16,7 @@ import ./cartridge { Damaged, Directory }
 import ./cartridge_file { CartridgeFile }
 import ./chip { Chip }
 import ./destination
+import ./earlier_rom
 import ./extraction
 import ./report
 import ./rom
@@ -51,6 +52,13 @@ fn pack(folder: Path, out: Path) {
   claim before builder.Image.save(image, to) {
     to == out and any asset_folder.read(from) returned assets {
       from == folder and builder.is_cartridge_of(image.file(), assets)
+    }
+  }
+
+  // None of their subfolders holds an earlier ROM.
+  claim before builder.Image.save(image, _) {
+    any asset_folder.read returned assets {
+      builder.is_cartridge_of(image.file(), assets) and not earlier_rom.is_among(assets)
     }
   }
 

@@ -728,3 +728,49 @@ test "a ROM in the game is reported after the folder's other faults, and before 
     expect run_command("pack small game.cart") == refused(message)
   })
 }
+
+// These are in the order in which their assets.inc would be listed.
+table Subfolder  | path: Str {
+  dashed         | "a-b"
+  before_table   | "a/a"
+  parent         | "a"
+  after_table    | "a/b/c"
+  named_as_image | "b/rom.bin"
+}
+
+// The names of two files, which may be a ROM's or only look like them.
+table Pair     | image: Str   | addresses: Str {
+  both         | "rom.bin"    | "assets.inc"
+  other_image  | "my-rom.bin" | "assets.inc"
+  other_table  | "rom.bin"    | "my-assets.inc"
+  image_folder | "rom.bin/x"  | "assets.inc"
+}
+
+table Beginning | text: Str {
+  bank          | "BANK_A = 0"
+  empty         | ""
+  short         | "BANK"
+  other         | "BANKS = 4"
+}
+
+test "pack refuses just the subfolders whose ROM rom would replace, and names the first" (
+  drawn: Map<Subfolder, (Pair, Beginning)>,
+) with scenarios {
+  with_earlier_rom(() => {
+    for folder, (pair, beginning) in drawn {
+      write_file("small/{folder.path}/{pair.image}", "old")
+      write_file("small/{folder.path}/{pair.addresses}", beginning.text)
+    }
+
+    packing = run_command("pack small again")
+    first = Subfolder.all.first_where(folder => {
+      drawn.has(folder) and run_command("rom game.cart small/{folder.path}").exit_code == 0
+    })
+
+    if first is some(folder) {
+      expect packing == holds_rom("small/{folder.path}") and read_file_bytes("again") is none
+    } else {
+      expect packing.exit_code == 0
+    }
+  })
+}
