@@ -30,7 +30,8 @@
     in a new folder.
 16. A refused run leaves the earlier ROM as it was, and no crash or failing disk leaves a rom.bin
     beside another build's assets.inc.
-17. A cartridge that `pack` makes has every file below my folder that isn't hidden, and none that is.
+17. A cartridge that `pack` makes has every file below my folder that isn't hidden, none that is, and
+    no subfolder's earlier ROM.
 
 ## Other rules
 - Among overlaps of one length, the one whose bytes sort last is joined first. Then the left piece

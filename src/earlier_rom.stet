@@ -38,7 +38,7 @@ pub fn find(path: Path) -> EarlierRom? {
 
   earlier =
     try (lock_with_both_files(path) catch io.Error { reason: :not_folder | :denied, .. } { none })
-  if is_table(earlier.folder.open(table_name)) { earlier } else { none }
+  if has_table(earlier.folder.open(table_name)) { earlier } else { none }
 }
 
 fn lock_with_both_files(path: Path) -> EarlierRom? {
@@ -56,11 +56,13 @@ fn has_file(folder: io.Folder, name: Str) -> Bool {
   folder.stat(name) is some(stat) and stat.kind is :file
 }
 
-fn is_table(file: io.File) -> Bool {
+fn has_table(file: io.File) -> Bool {
   var beginning = [u8(0); table_prefix.size]
   size = file.read_at(0, edit beginning)
-  size == 0 or beginning[..size] == table_prefix.bytes
+  is_table(beginning[..size])
 }
+
+fn is_table(beginning: [u8]) -> Bool { beginning.is_empty() or beginning.starts_with(table_prefix) }
 
 spec fn is_table_text(contents: [u8]) -> Bool {
   contents.is_empty() or (contents.size >= 5 and contents[..5] == "BANK_")
@@ -76,6 +78,31 @@ pub spec fn is_among(assets: Assets) -> Bool {
         assets.names.at(image).strip_suffix("/rom.bin") == folder
       }
   }
+}
+
+// Returns the subfolder that holds an earlier ROM, or of several, the one whose table is first.
+pub fn find_among(assets: Assets) -> Text? {
+  claim (result is not none) == is_among(assets)
+
+  var with_image = Set<List<u8>>()
+  for i in 0..assets.names.count() {
+    invariant every seen: List<u8> {
+      with_image.has(seen)
+        == any image in 0..i { assets.names.at(image).strip_suffix("/rom.bin") == seen }
+    }
+
+    if assets.names.at(i).strip_suffix("/rom.bin") is some(folder) { with_image.add(folder) }
+  }
+
+  for i in 0..assets.names.count() {
+    if assets.names.at(i).strip_suffix("/assets.inc") is some(folder)
+        and with_image.has(folder)
+        and is_table(assets.contents.at(i)) {
+      return folder.utf8_lossy()
+    }
+  }
+
+  none
 }
 
 // Neither old file is touched until both of the new ones are safely on the disk.

@@ -77,6 +77,12 @@ fn pack(folder: Path, out: Path) {
   assets = asset_folder.read(folder)
   image = builder.build(assets)
 
+  // The builder's refusals are to be reported before this one.
+  if earlier_rom.find_among(assets) is some(subfolder) {
+    path = io.Folder.open_to_read(folder).name_of(subfolder)
+    fail Refusal { message: "{path}: it holds a ROM, so move it out of the game" }
+  }
+
   // This comes last, since a file could appear there while a large game is being packed.
   destination.check(out)
   image.save(out)
