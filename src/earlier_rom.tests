@@ -97,3 +97,11 @@ test "a run that fails before the table has changed puts rom.bin back" {
       and io.list_names("out") == ["assets.inc", "rom.bin"]
   }
 }
+
+test "a failed run leaves no mix, though rom.bin is linked to the one that was set aside" {
+  write_rom("BANK_old")
+  file_details.make_hard_link("out/rom.bin", "out/.partial-tree-of-old-rom.bin")
+  Fs.failing_changes = [each(0..=30)]
+  rebuild("new") catch _ {}
+  expect_no_mix()
+}
