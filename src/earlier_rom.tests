@@ -105,3 +105,54 @@ test "a failed run leaves no mix, though rom.bin is linked to the one that was s
   rebuild("new") catch _ {}
   expect_no_mix()
 }
+
+// What earlier runs, and then other tools, may have left under a scratch name.
+type Leftover = nothing | other_build | same_file_as_image | same_file_as_table | link_to_image
+
+fn leave(path: Path, leftover: Leftover) {
+  match leftover {
+    :nothing => {}
+    :other_build => io.save(path, "stale")
+    :same_file_as_image => file_details.make_hard_link("out/rom.bin", path)
+    :same_file_as_table => file_details.make_hard_link("out/assets.inc", path)
+    :link_to_image => file_details.make_symlink("rom.bin", path)
+  }
+}
+
+type Change = Int where 0 <= it <= 30
+type Interruption = disk_error(Change) | power_cut(Change, seed: u8)
+
+fn rebuild_until(interruption: Interruption, build: Str) {
+  match interruption {
+    :disk_error(change) => {
+      Fs.failing_changes = [change]
+      rebuild(build) catch _ { expect change < 30 }  // So no change was left out.
+      Fs.failing_changes = []
+    }
+    :power_cut(change, seed) => {
+      Disk.power_loss_after = change
+      rebuild(build) catch _ { expect change < 30 }
+      Disk.restart(seed)
+    }
+  }
+}
+
+test "whatever was left in the folder, no run of faults leaves a mix" (
+  leftovers: [Leftover; 3],
+  interruptions: List<Interruption>,
+) {
+  write_rom("BANK_old")
+  for i, name in [old_image_name, new_image_name, new_table_name] {
+    leave("out/{name}", leftovers[i])
+  }
+
+  io.sync("out")
+  for number, interruption in interruptions.last_items(4) {
+    rebuild_until(interruption, "{number}")
+    expect_no_mix()
+  }
+
+  rebuild("last")
+  expect_no_mix()
+  expect io.read_text("out/rom.bin") == "last" and io.list_names("out") == ["assets.inc", "rom.bin"]
+}
