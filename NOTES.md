@@ -29,7 +29,7 @@
 15. I can run `rom` again into the folder that it made, and get the same two files, byte for byte, as
     in a new folder.
 16. A refused run leaves the earlier ROM as it was, and no crash or failing disk leaves a rom.bin
-    beside another build's assets.inc.
+    beside another build's assets.inc, whatever earlier runs left there.
 17. A cartridge that `pack` makes has every file below my folder that isn't hidden, none that is, and
     no subfolder's earlier ROM.
 

@@ -189,6 +189,10 @@ fn EarlierRom.write_draft(
 
 fn EarlierRom.install_drafts(self) {
   had_image = @folder.exists(image_name)
+
+  // If these two were linked to one file, the rename would succeed and leave rom.bin where it is.
+  if had_image { @folder.remove(old_image_name) }
+
   {
     if had_image { @folder.rename(image_name, old_image_name) }
     @folder.rename(new_table_name, table_name)
