@@ -156,3 +156,17 @@ test "whatever was left in the folder, no run of faults leaves a mix" (
   expect_no_mix()
   expect io.read_text("out/rom.bin") == "last" and io.list_names("out") == ["assets.inc", "rom.bin"]
 }
+
+// A file's mode, owner and group.
+fn permissions_of(path: Path) -> (Int, Int, Int)? {
+  details = try file_details.metadata(path, follow: false)
+  (details.mode & 0o7777, details.user, details.group)
+}
+
+test "a private rom.bin that was set aside is still private once it's rebuilt" {
+  write_rom()
+  file_details.chmod("out/rom.bin", 0o600)
+  io.rename("out/rom.bin", "out/.partial-tree-of-old-rom.bin")
+  rebuild("new")
+  expect permissions_of("out/rom.bin") == (0o600, 0, 0)
+}
