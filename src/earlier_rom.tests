@@ -170,3 +170,37 @@ test "a private rom.bin that was set aside is still private once it's rebuilt" {
   rebuild("new")
   expect permissions_of("out/rom.bin") == (0o600, 0, 0)
 }
+
+test "a disk error while the permissions are being copied doesn't narrow them" {
+  write_rom()
+  file_details.chown("out/rom.bin", 1000, 1001)
+  file_details.chmod("out/rom.bin", 0o660)
+  rebuild_until(:disk_error(each(0..=30)), "new")
+  expect permissions_of("out/rom.bin") is none | some((0o660, 1000, 1001))
+}
+
+type Mode = Int where 0o400 <= it <= 0o777
+
+test "both files keep their permissions, whatever faults there have been" (
+  files: [(Mode, u8, u8); 2],
+  interruptions: List<Interruption>,
+) {
+  write_rom("BANK_old")
+  paths: List<Path> = ["out/rom.bin", "out/assets.inc"]
+  for i, (mode, user, group) in files {
+    file_details.chown(paths[i], user, group)
+    file_details.chmod(paths[i], mode)
+    io.sync(paths[i])
+  }
+
+  before = paths.map(path => permissions_of(path))
+  for number, interruption in interruptions.last_items(4) {
+    rebuild_until(interruption, "{number}")
+    for i, path in paths {
+      expect permissions_of(path) is none or permissions_of(path) == before[i]
+    }
+  }
+
+  rebuild("last")
+  expect paths.map(path => permissions_of(path)) == before
+}
