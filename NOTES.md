@@ -32,6 +32,7 @@
     beside another build's assets.inc, whatever earlier runs left there.
 17. A cartridge that `pack` makes has every file below my folder that isn't hidden, none that is, and
     no subfolder's earlier ROM.
+18. A ROM that's rebuilt keeps its permissions, even after an interrupted run.
 
 ## Other rules
 - Among overlaps of one length, the one whose bytes sort last is joined first. Then the left piece
@@ -61,8 +62,10 @@
 - `extract` and `rom` need a folder that's new or empty, inside one that exists, and it can't be
   named as `.` or be a link. `rom` also takes one that holds an earlier ROM: a rom.bin, and an
   assets.inc that's empty or begins with `BANK_`. Both have to be plain files, and not links.
-- Whatever else is beside an earlier ROM stays, and the two new files get the old ones' permissions.
-  If assets.inc can't be read, `rom` says why, and replaces nothing.
+- Whatever else is beside an earlier ROM stays. If assets.inc can't be read, `rom` says why, and
+  replaces nothing.
+- A rebuilt ROM's two files get the old ones' mode, owner and group. But only root can keep another
+  user's as the owner, and if I may not give them that group, their mode is narrowed with a warning.
 - A `rom` that's killed, or whose disk fails, while it replaces an earlier ROM may leave scratch
   files, `.partial-tree-of-…`, in the folder. rom.bin may then be missing, having been set aside as
   `.partial-tree-of-old-rom.bin`. That counts as the folder's rom.bin, so the next run is accepted,

@@ -4,6 +4,7 @@
 // files be replaced in one step. So rom.bin is set aside while assets.inc changes, and is never
 // beside another build's. If the run ends there, the next one knows the folder by what's set aside.
 
+import file_details
 import file_trees
 import io
 import ./asset_folder { Assets }
@@ -47,9 +48,13 @@ fn lock_with_both_files(path: Path) -> EarlierRom? {
 
   folder = io.Folder.open_to_edit(path)
   lock = folder.lock()
-  image = if folder.exists(image_name) { image_name } else { old_image_name }
-  if not has_file(folder, image) or not has_file(folder, table_name) { return none }
+  if not has_file(folder, current_image(folder)) or not has_file(folder, table_name) { return none }
   EarlierRom { folder, lock }
+}
+
+// The name that the folder's rom.bin has now.
+fn current_image(folder: io.Folder) -> Str {
+  if folder.exists(image_name) { image_name } else { old_image_name }
 }
 
 fn has_file(folder: io.Folder, name: Str) -> Bool {
@@ -125,10 +130,17 @@ pub fn EarlierRom.replace(
     identical(folder, @folder) and into is none and is_scratch(from) and to == "rom.bin"
   }
 
+  claim before file_details.set_metadata(path: name) { is_scratch(name) }
+  claim before file_details.copy_permissions<io.File, io.File>(_, to, _) {
+    any io.Folder.open(_, name) returned draft { identical(draft, to) and is_scratch(name) }
+  }
+
   claim never uses files except [
     files.read,
     io.Folder.sync,
     io.Folder.stage_with,
+    file_details.set_metadata,
+    file_details.copy_permissions,
     io.Folder.remove,
     io.Folder.rename,
     io.Folder.rename_new,
@@ -159,8 +171,8 @@ pub fn EarlierRom.replace(
   @remove_drafts()
 
   {
-    @write_draft(image_name, new_image_name, write_image)
-    @write_draft(table_name, new_table_name, write_table)
+    @write_draft(image_name, like: current_image(@folder), at: new_image_name, write: write_image)
+    @write_draft(table_name, like: table_name, at: new_table_name, write: write_table)
     @install_drafts()
   } catch failure {
     // The first failure is the one to report. The next run removes what this one can't.
@@ -175,16 +187,40 @@ spec fn is_ours(name: Str) -> Bool {
   name == "rom.bin" or name == "assets.inc" or is_scratch(name)
 }
 
-// A failure names the file that the user knows, and not its draft.
+// The draft gets the permissions of `like`. A failure names the file that the user knows.
 fn EarlierRom.write_draft(
   self,
   name: Str,
-  draft_name: Str,
+  like: Str,
+  at: Str,
   write: fn(fn([u8]) fails io.Error) fails io.Error,
 ) {
-  @folder.stage_with(name, at: draft_name, fill: write) catch failure {
+  {
+    @folder.stage_with(like, at: at, fill: write)
+    @restore_permissions(like, at)
+  } catch failure {
     fail @folder.error(name, failure.reason)
   }
+}
+
+// Staging narrows the permissions that it couldn't copy, even if that was the disk's fault. So this
+// tries again, and fails if the disk does. What this user may not give is left as staging left it.
+fn EarlierRom.restore_permissions(self, like: Str, draft: Str) {
+  wanted = file_details.metadata_in(@folder, like) else return
+  given = file_details.metadata_in(@folder, draft) else return
+  if (given.mode, given.user, given.group) == (wanted.mode, wanted.user, wanted.group) { return }
+
+  // `copy_permissions` would take a disk error here for a refusal.
+  unless_refused(
+    () => file_details.set_metadata(@folder, draft, user: wanted.user, group: wanted.group)
+  )
+  unless_refused(() => {
+    _ = file_details.copy_permissions(@folder.open(like), @folder.open(draft))
+  })
+}
+
+fn unless_refused(change: fn() fails io.Error) {
+  change() catch io.Error { reason: :denied | :unsupported | :invalid, .. } {}
 }
 
 fn EarlierRom.install_drafts(self) {

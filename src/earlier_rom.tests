@@ -56,6 +56,9 @@ test "a table that can't be read is refused, with the reason" {
   expect is_found("out") fails io.Error { reason: :denied, .. }
 }
 
+// More changes to the disk than any rebuild makes.
+const max_changes = 40
+
 // Both files get the build's name.
 fn rebuild(build: Str) {
   earlier = find("out") else panic("the folder is no longer taken for a ROM's")
@@ -70,15 +73,15 @@ fn expect_no_mix() {
 
 test "a failed run and then a power cut in the next leave no mix, and a folder to build into" {
   write_rom("BANK_old")
-  failing_change = each(0..=30)
+  failing_change = each(0..=max_changes)
   Fs.failing_changes = [failing_change]
-  rebuild("first") catch _ { expect failing_change < 30 }  // So no change was left out.
+  rebuild("first") catch _ { expect failing_change < max_changes }  // So no change was left out.
   Fs.failing_changes = []
   expect_no_mix()
 
-  last_change = each(0..=30)
+  last_change = each(0..=max_changes)
   Disk.power_loss_after = last_change
-  rebuild("second") catch _ { expect last_change < 30 }
+  rebuild("second") catch _ { expect last_change < max_changes }
   Disk.restart(each(0..4))
   expect_no_mix()
 
@@ -90,7 +93,7 @@ test "a failed run and then a power cut in the next leave no mix, and a folder t
 
 test "a run that fails before the table has changed puts rom.bin back" {
   write_rom("BANK_old")
-  Fs.failing_changes = [each(0..=30)]
+  Fs.failing_changes = [each(0..=max_changes)]
   rebuild("new") catch _ {}
   if io.read_text("out/assets.inc") == "BANK_old" {
     expect io.read_text("out/rom.bin") == "old"
@@ -101,7 +104,7 @@ test "a run that fails before the table has changed puts rom.bin back" {
 test "a failed run leaves no mix, though rom.bin is linked to the one that was set aside" {
   write_rom("BANK_old")
   file_details.make_hard_link("out/rom.bin", "out/.partial-tree-of-old-rom.bin")
-  Fs.failing_changes = [each(0..=30)]
+  Fs.failing_changes = [each(0..=max_changes)]
   rebuild("new") catch _ {}
   expect_no_mix()
 }
@@ -119,19 +122,19 @@ fn leave(path: Path, leftover: Leftover) {
   }
 }
 
-type Change = Int where 0 <= it <= 30
+type Change = Int where 0 <= it <= max_changes
 type Interruption = disk_error(Change) | power_cut(Change, seed: u8)
 
 fn rebuild_until(interruption: Interruption, build: Str) {
   match interruption {
     :disk_error(change) => {
       Fs.failing_changes = [change]
-      rebuild(build) catch _ { expect change < 30 }  // So no change was left out.
+      rebuild(build) catch _ { expect change < max_changes }  // So no change was left out.
       Fs.failing_changes = []
     }
     :power_cut(change, seed) => {
       Disk.power_loss_after = change
-      rebuild(build) catch _ { expect change < 30 }
+      rebuild(build) catch _ { expect change < max_changes }
       Disk.restart(seed)
     }
   }
@@ -175,7 +178,7 @@ test "a disk error while the permissions are being copied doesn't narrow them" {
   write_rom()
   file_details.chown("out/rom.bin", 1000, 1001)
   file_details.chmod("out/rom.bin", 0o660)
-  rebuild_until(:disk_error(each(0..=30)), "new")
+  rebuild_until(:disk_error(each(0..=max_changes)), "new")
   expect permissions_of("out/rom.bin") is none | some((0o660, 1000, 1001))
 }
 
