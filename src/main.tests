@@ -1,5 +1,6 @@
 // These tests run the real main on a simulated machine.
 import crc
+import file_details
 import server/scenarios {
   CommandResult, check_all_or_nothing, check_concurrent, main_host, power_loss, read_file,
   read_file_bytes, run_command, write_file,
@@ -772,5 +773,54 @@ test "pack refuses just the subfolders whose ROM rom would replace, and names th
     } else {
       expect packing.exit_code == 0
     }
+  })
+}
+
+// The folder's inode, mode, owner and group.
+fn identity_of(folder: Path) -> (Int, Int, Int, Int) {
+  main_host().run_function(() => {
+    details =
+      (file_details.metadata(folder, follow: false) catch _ { none }) else panic("it's gone")
+    (details.inode, details.mode, details.user, details.group)
+  })
+}
+
+fn make_folder(folder: Path, mode: Int = 0o2770, user: Int = 0, group: Int = 50) {
+  main_host().run_function(() => {
+    {
+      io.make_folders(folder)
+      file_details.chown(folder, user, group)
+      file_details.chmod(folder, mode)
+      io.sync(folder)
+    } catch e {
+      panic("{e}")
+    }
+  })
+}
+
+test "an empty folder is filled, and stays the same folder" with scenarios {
+  with_earlier_rom(() => {
+    (mode, user) = each((0o777, 1000), (0o2770, 0))
+    make_folder("mine", mode, user)
+    before = identity_of("mine")
+    (command, name, contents) =
+      each(("rom", "rom.bin", "dragontailspin"), ("extract", "tune", "tailspin"))
+    expect run_command("{command} game.cart mine").exit_code == 0
+    expect read_file("mine/{name}") == contents and identity_of("mine") == before
+  })
+}
+
+test "a dot names the working folder, and a refusal has the path as it was typed" with scenarios {
+  with_earlier_rom(() => {
+    write_file("rom.bin", "old")
+    write_file("assets.inc", "BANK_OLD = 0\n")
+    write_file("src/maps/cave.s", "rts\n")
+    expect run_command("rom game.cart src/maps") == refused("src/maps: it already exists")
+    expect run_command("extract game.cart .") == refused(".: it already exists")
+    expect run_command("rom game.cart .") == CommandResult {
+      stdout: "2 assets, 18 bytes end to end, 14 bytes used, 14 bytes in 1 bank\n",
+    }
+
+    expect read_file("rom.bin") == "dragontailspin"
   })
 }
