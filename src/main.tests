@@ -824,3 +824,86 @@ test "a dot names the working folder, and a refusal has the path as it was typed
     expect read_file("rom.bin") == "dragontailspin"
   })
 }
+
+table Writer | command: Str | name: Str {
+  rom        | "rom"        | "rom.bin"
+  extract    | "extract"    | "tune"
+}
+
+// Ways to name src/mine.
+table Spelling     | path: Str {
+  plain            | "src/mine"
+  slash            | "src/mine/"
+  dot              | "src/mine/."
+  dots             | "./src//mine/././."
+  from_root        | "/here/src/mine"
+  by_way_of_parent | "small/../src/mine/./"
+  as_parent        | "src/mine/saves/.."  // This can only name a folder that has others in it.
+}
+
+type Target =
+  | nothing
+  | empty_folder
+  | earlier_rom
+  | used_folder
+  | file
+  | link_to_empty
+  | link_to_rom
+
+type FolderMode = Int where 0 <= it <= 0o3777
+
+test "a folder that's free is written to and keeps its identity, however it's named" (
+  writer: Writer,
+  drawn: Spelling,
+  target: Target,
+  mode: FolderMode,
+  user: u8,
+  group: u8,
+) with scenarios {
+  with_earlier_rom(() => {
+    make_folder("src")
+    make_folder("empty")
+    is_folder = target is :empty_folder | :earlier_rom | :used_folder
+    if is_folder { make_folder("src/mine", mode | 0o700, user, group) }
+    if target is :earlier_rom | :used_folder { write_file("src/mine/saves/.keep", "mine") }
+    if target is :earlier_rom {
+      for name in ["rom.bin", "assets.inc"] { write_file("src/mine/{name}", "") }
+    }
+
+    if target is :file { write_file("src/mine", "mine") }
+    if target is :link_to_empty | :link_to_rom {
+      to: Path = if target is :link_to_rom { "../out" } else { "../empty" }
+      main_host()
+        .run_function(() => file_details.make_symlink(to, "src/mine") catch e { panic("{e}") })
+    }
+
+    spelling = if drawn is :as_parent and target is not :earlier_rom | :used_folder {
+      Spelling.plain
+    } else {
+      drawn
+    }
+
+    before = if is_folder { identity_of("src/mine") } else { none }
+    outcome = run_command("{writer.command} game.cart {spelling.path}")
+    if target is :nothing | :empty_folder or (target is :earlier_rom and writer is :rom) {
+      expect outcome == run_command("{writer.command} game.cart fresh")
+      expect run_command("pack src/mine mine.cart") == run_command("pack fresh fresh.cart")
+      expect read_file_bytes("mine.cart") == read_file_bytes("fresh.cart")
+    } else {
+      expect outcome == refused("{spelling.path}: it already exists")
+      expect read_file_bytes("empty/{writer.name}") is none and rom_in("out") != new_rom
+    }
+
+    if is_folder { expect identity_of("src/mine") == before }
+  })
+}
+
+test "whatever fails, a folder that was empty keeps its identity" with scenarios {
+  with_earlier_rom(() => {
+    make_folder("mine")
+    before = identity_of("mine")
+    command = each("rom", "extract")
+    _ = simulate(() => run_command("{command} game.cart mine"))
+    expect identity_of("mine") == before
+  })
+}
