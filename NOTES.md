@@ -32,7 +32,8 @@
     beside another build's assets.inc, whatever earlier runs left there.
 17. A cartridge that `pack` makes has every file below my folder that isn't hidden, none that is, and
     no subfolder's earlier ROM.
-18. A ROM that's rebuilt keeps its permissions, even after an interrupted run.
+18. A folder that I made, and a ROM that's rebuilt, keep their permissions, even after an
+    interrupted run.
 
 ## Other rules
 - Among overlaps of one length, the one whose bytes sort last is joined first. Then the left piece
@@ -59,9 +60,9 @@
 - A cartridge is also refused if it has bytes after its end, a wrong checksum, or names that are
   invalid, repeated or out of order.
 - A cartridge that comes through a pipe is held whole before it's checked, and refused at 4 GiB.
-- `extract` and `rom` need a folder that's new or empty, inside one that exists, and it can't be
-  named as `.` or be a link. `rom` also takes one that holds an earlier ROM: a rom.bin, and an
-  assets.inc that's empty or begins with `BANK_`. Both have to be plain files, and not links.
+- A new folder for `extract` or `rom` has to be inside one that exists. `new/.` makes `new`, and
+  `link/.` is refused as the link is. So is a folder that I can't list, as it may not be empty.
+- An earlier ROM's two files have to be plain files, and not links.
 - Whatever else is beside an earlier ROM stays. If assets.inc can't be read, `rom` says why, and
   replaces nothing.
 - A rebuilt ROM's two files get the old ones' mode, owner and group. But only root can keep another
@@ -70,11 +71,14 @@
   files, `.partial-tree-of-…`, in the folder. rom.bin may then be missing, having been set aside as
   `.partial-tree-of-old-rom.bin`. That counts as the folder's rom.bin, so the next run is accepted,
   and clears the scratch files away.
-- Runs that replace the same ROM take turns, by a lock on its folder. Of two that are making a new
-  folder at once, one may be refused as busy.
+- A folder that has only a command's own scratch names counts as empty for that command, which
+  clears them away. The other command refuses it.
+- Runs of `rom` into a folder that exists take turns, by a lock on it. `extract` doesn't wait, and
+  refuses an empty folder that's locked as busy. Of two runs that are making a new folder at once,
+  one may be refused so too.
 - `pack` and `extract` refuse a path of more than 128 parts, as `a/b/c` has three. The other
   commands read a cartridge that has one.
-- An `extract` or a `rom` that's killed leaves a scratch folder, `.partial-tree-of-…`, beside its
+- An `extract` or a `rom` that's killed leaves a scratch folder, `.partial-tree-of-…`, beside a new
   target. `pack` refuses such a name, in capitals too, and even an empty folder's. So does `extract`,
   in a cartridge from elsewhere, whose assets `cat` and `rom` can still read.
 - `extract` may sync the whole disk. It does so several times while it writes a cartridge of 256

@@ -5,7 +5,6 @@
 // beside another build's. If the run ends there, the next one knows the folder by what's set aside.
 
 import file_details
-import file_trees
 import io
 import ./asset_folder { Assets }
 import ./asset_name { scratch_prefix }
@@ -15,41 +14,34 @@ pub const table_name = "assets.inc"
 
 // `pack` refuses names like these, so what a crash leaves can't end up in a cartridge.
 const new_image_name = "{scratch_prefix}new-rom.bin"
-const new_table_name = "{scratch_prefix}new-assets.inc"
-const old_image_name = "{scratch_prefix}old-rom.bin"
+pub const new_table_name = "{scratch_prefix}new-assets.inc"
+pub const old_image_name = "{scratch_prefix}old-rom.bin"
+pub const scratch_names: List<Text> = [new_image_name, new_table_name, old_image_name]
 
 const table_prefix = "BANK_"
 
-// A folder that has been found to hold an earlier ROM. Other runs wait until this is dropped.
-pub type EarlierRom { folder: io.Folder, lock: io.Lock }
+// A folder that has been found to hold an earlier ROM.
+pub type EarlierRom { folder: read io.Folder }
 
-// Returns none if anything else is at that path, or a folder that this user can't look into.
-pub fn find(path: Path) -> EarlierRom? {
-  claim never uses files except [files.read, io.Folder.open_to_edit, io.Folder.lock]
-  claim before io.Folder.open_to_edit(opened) { opened == path }
+// Returns none if the folder holds none, or this user can't look into it. The caller has to keep it
+// locked from now until the ROM has been replaced.
+pub fn find(folder: io.Folder) -> EarlierRom? {
+  claim never uses files except [files.read]
+  claim if succeeds and result is some(found) { identical(found.folder, folder) }
 
   // A folder only passes if its assets.inc was read, and is empty or begins as a table does.
   claim every contents: List<u8> {
-    if succeeds
-        and result is some(found)
-        and io.holds(found.folder.name_of("assets.inc"), contents) {
+    if succeeds and result is not none and io.holds(folder.name_of("assets.inc"), contents) {
       is_table_text(contents)
     }
   }
 
-  earlier =
-    try (lock_with_both_files(path) catch io.Error { reason: :not_folder | :denied, .. } { none })
-  if has_table(earlier.folder.open(table_name)) { earlier } else { none }
-}
+  has_both = (has_file(folder, current_image(folder))
+      and has_file(folder, table_name)) catch io.Error { reason: :denied, .. } {
+    false
+  }
 
-fn lock_with_both_files(path: Path) -> EarlierRom? {
-  // This refuses a link. A stat would miss one that's named with a slash at its end.
-  file_trees.walk(path, _ => :stop)
-
-  folder = io.Folder.open_to_edit(path)
-  lock = folder.lock()
-  if not has_file(folder, current_image(folder)) or not has_file(folder, table_name) { return none }
-  EarlierRom { folder, lock }
+  if has_both and has_table(folder.open(table_name)) { EarlierRom { folder } } else { none }
 }
 
 // The name that the folder's rom.bin has now.

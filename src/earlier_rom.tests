@@ -9,7 +9,7 @@ fn write_rom(addresses: Str = "BANK_A = 0\n") {
   io.save("out/assets.inc", addresses)
 }
 
-fn is_found(path: Path) -> Bool { find(path) is not none }
+fn is_found(path: Path) -> Bool { find(io.Folder.open_to_edit(path)) is not none }
 
 test "an earlier ROM's table is empty, or begins with BANK_" {
   write_rom(each("", "BANK_", "BANK_ and anything else"))
@@ -44,12 +44,6 @@ test "a rom.bin that was set aside counts, unless something else has taken its n
   expect not is_found("out")
 }
 
-test "a file, or a link to a ROM's folder, holds no ROM" {
-  write_rom()
-  file_details.make_symlink("out", "link")
-  expect not is_found("out/rom.bin") and not is_found("link") and not is_found("link/")
-}
-
 test "a table that can't be read is refused, with the reason" {
   write_rom(each("", "BANK_"))
   file_details.chmod("out/assets.inc", 0o200)
@@ -61,7 +55,8 @@ const max_changes = 40
 
 // Both files get the build's name.
 fn rebuild(build: Str) {
-  earlier = find("out") else panic("the folder is no longer taken for a ROM's")
+  folder = io.Folder.open_to_edit("out")
+  earlier = find(folder) else panic("the folder is no longer taken for a ROM's")
   earlier.replace(add => add(build), add => add("BANK_{build}"))
 }
 

@@ -1,5 +1,5 @@
-// Writes every asset into a new folder, which appears whole or not at all, and only if its name is
-// free or it's empty.
+// Writes every asset into a new folder, which appears whole or not at all. To fill an empty folder,
+// it makes such a new one inside it, and moves the assets up from there.
 //
 // The library's tree writer sees to that. It builds the tree in a private folder, syncs it, and
 // renames it into place. But it adds one file at a time, and the disk is idle until the end. So for
@@ -16,6 +16,7 @@ import unix { FileControl }
 import ./asset_folder { split_path, with_subfolder }
 import ./asset_name { TooDeep, is_too_deep, max_depth, stays_inside }
 import ./cartridge { Cartridge }
+import ./target_folder
 
 // With fewer files than this, threads would gain nothing.
 const min_parallel_files = 256
@@ -27,7 +28,6 @@ pub const options = system.TreeOptions {
   max_name_bytes: Size.largest(),
   max_depth,
   mode: 0o666,
-  allow_empty_target: true,
 }
 
 pub fn extract(packed: Cartridge, to: Path, min_parallel: Int = min_parallel_files) {
@@ -51,6 +51,8 @@ pub fn extract(packed: Cartridge, to: Path, min_parallel: Int = min_parallel_fil
     create_file,
     open_unfinished_tree,
     keep_syncing,
+    io.Folder.open_to_edit,
+    target_folder.fill,
   ]
 
   for index in 0..packed.directory.count {
@@ -60,6 +62,11 @@ pub fn extract(packed: Cartridge, to: Path, min_parallel: Int = min_parallel_fil
     }
   }
 
+  folder = target_folder.make_or_open(to, () => make_tree(packed, to, min_parallel)) else return
+  target_folder.fill(folder, to, inner => make_tree(packed, inner, min_parallel))
+}
+
+fn make_tree(packed: Cartridge, to: Path, min_parallel: Int) {
   if packed.directory.count < min_parallel { return extract_in_order(packed, to) }
 
   // A failure leaves nothing behind. If it happens again, the tree writer says which asset it was.

@@ -22,6 +22,7 @@ import ./report
 import ./rom
 import ./sharing { Threshold }
 import ./symbols
+import ./target_folder
 
 // Packs sprites, tunes and maps into a cartridge, overlapping them wherever their bytes agree.
 data Options { command: Command }
@@ -29,7 +30,7 @@ data Options { command: Command }
 type Command =
   | pack(folder: cli.File, cartridge: cli.File)       // pack a folder's files, but no hidden ones
   | list(cartridge: cli.File)                         // show where each asset lies
-  | extract(cartridge: cli.File, folder: cli.File)    // write every asset into a new folder
+  | extract(cartridge: cli.File, folder: cli.File)    // write every asset into a folder
   | cat(cartridge: cli.File, asset: Text)             // write one asset to standard output
   | shares(cartridge: cli.File, Shares)               // report which assets share bytes
   | rom(cartridge: cli.File, folder: cli.File, Chip)  // write a banked ROM and its addresses
@@ -198,13 +199,13 @@ fn run(command: Command) {
   match command {
     :pack(folder, out) => pack(folder.path(), out.path())
     :list(file) => list(file.path())
-    :extract(file, folder) => extract(file.path(), folder.path())
+    :extract(file, folder) => extract(file.path(), target_folder.path_of(folder))
     :cat(file, name) => cat(file.path(), name)
     :shares(file, options) => match options.asset {
       some(name) => shares_of(file.path(), name, options.at_least)
       none => all_shares(file.path(), options.at_least)
     }
-    :rom(file, folder, chip) => make_rom(file.path(), folder.path(), chip)
+    :rom(file, folder, chip) => make_rom(file.path(), target_folder.path_of(folder), chip)
   }
 }
 
@@ -217,6 +218,13 @@ fn Command.cartridge(self) -> cli.File {
   match self {
     :pack(_, file) | :list(file) | :extract(file, _) | :cat(file, _) | :shares(file, _) => file
     :rom(file, _, _) => file
+  }
+}
+
+fn Command.folder(self) -> cli.File {
+  match self {
+    :pack(folder, _) | :extract(_, folder) | :rom(_, folder, _) => folder
+    :list(_) | :cat(_, _) | :shares(_, _) => panic("this command has no folder")
   }
 }
 
@@ -238,6 +246,7 @@ fn main() -> u8 {
       }
       destination.NotACartridge(_) =>
         "{options.command.cartridge().text()}: it isn't a cartridge, so it won't be replaced"
+      target_folder.InUse(_) => "{options.command.folder().text()}: it already exists"
       byte_strings.TooLarge(_) | cartridge.TooLarge(_) => too_large
       banking.DoesNotFit(asset) =>
         "{asset.name}: its {asset.size.with_commas()} bytes don't fit in a bank"

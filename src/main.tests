@@ -529,8 +529,8 @@ test "wrong options for rom exit with 2" with scenarios {
 
 test "rom leaves a folder that's in use alone" with scenarios {
   with_game(() => {
-    (target, name) = each(("game", "game"), ("game/horn", "horn"))
-    refusal = refused("{name}: it already exists")
+    target = each("game", "game/horn")
+    refusal = refused("{target}: it already exists")
     expect run_command("extract game.cart {target}") == refusal
     expect run_command("rom game.cart {target} --bank-size 12") == refusal
     expect read_file("game/horn") == "rago" and read_file_bytes("game/rom.bin") is none

@@ -10,7 +10,9 @@ import ./cartridge { Cartridge, Directory }
 import ./chip { Chip }
 import ./earlier_rom { EarlierRom, image_name, table_name }
 import ./extraction
+import ./first_rom
 import ./symbols { SameSymbol }
+import ./target_folder
 
 const max_size = 0xffff_ffff
 const padding: u8 = 0xff
@@ -163,37 +165,42 @@ fn Rom.write_table<E>(self, add: fn([u8]) fails E) {
 }
 
 // The folder has to be new or empty, or hold an earlier ROM.
-pub fn Rom.save(self, folder: Path) {
+pub fn Rom.save(self, path: Path) {
   claim before file_trees.save_tree_with(to, options, _) {
-    to == folder and not options.replace_target
+    to == path and not options.replace_target and not options.allow_empty_target
   }
 
   claim before TreeWriter.add_file(_, name, _, _) { name == "rom.bin" or name == "assets.inc" }
-  claim before earlier_rom.find(path) { path == folder }
   claim if succeeds {
-    file_trees.save_tree_with returned _ or EarlierRom.replace returned _
+    file_trees.save_tree_with returned _
+      or EarlierRom.replace returned _
+      or first_rom.fill returned _
   }
 
   claim never uses files except [
+    files.read,
     file_trees.save_tree_with,
     TreeWriter.add_file,
-    earlier_rom.find,
+    io.Folder.open_to_edit,
+    io.Folder.lock,
     EarlierRom.replace,
+    first_rom.fill,
     io.sync_parent,
   ]
 
-  // The tree writer goes first, since another run could make the folder just after a look at it.
-  @save_new(folder) catch refusal {
-    if refusal.code != "exists" { fail refusal }
-    earlier = earlier_rom.find(folder) else fail refusal
+  folder = target_folder.make_or_open(path, () => @save_new(path)) else return
+  _lock = folder.lock()
+  if earlier_rom.find(folder) is some(earlier) {
     earlier.replace(add => @write_image(add), add => @write_table(add))
-
-    // The run that made the folder may have failed before its name was safely on the disk.
-    io.sync_parent(folder)
+  } else {
+    first_rom.fill(folder, add => @write_image(add), add => @write_table(add))
   }
+
+  // The run that made the folder may have failed before its name was safely on the disk.
+  io.sync_parent(path)
 }
 
-// The folder appears whole or not at all, and only if its name is free or it's empty.
+// The folder appears whole or not at all, and only if its name is free.
 fn Rom.save_new(self, folder: Path) {
   file_trees.save_tree_with(folder, extraction.options, (edit tree) => {
     tree.add_file(image_name, add => @write_image(add))

@@ -111,19 +111,18 @@ def files_in(folder):
     return {path.name: path.read_bytes() for path in Path(folder).iterdir()}
 
 
-# An earlier ROM isn't replaced by way of a link or a dot, which a first run refuses too.
+# An earlier ROM isn't replaced by way of a link, which a first run refuses too.
 earlier = files_in("out")
 os.symlink("out", "to_rom")
-for link in ["to_rom", "to_rom/", "to_rom/./"]:
-    expect_refusal("to_rom: it already exists", link)
-expect_refusal("out/.: the path or the operation is invalid", "out/.")
+for link in ["to_rom", "to_rom/", "to_rom/.", "to_rom/./"]:
+    expect_refusal(f"{link}: it already exists", link)
 assert files_in("out") == earlier
 
 # The folder stays the same one, with the user's files. A hard link keeps the old bytes.
 inode = os.stat("out").st_ino
 os.link("out/rom.bin", "out/release.bin")
 os.chmod("out/rom.bin", 0o400)
-for folder in ["out", "out/", os.path.abspath("out")]:
+for folder in ["out", "out/", "out/.", os.path.abspath("out")]:
     assert run_rom(folder)[0] == 0
     assert files_in("out") == files_in("empty") | {"release.bin": earlier["rom.bin"]}
 assert os.stat("out").st_ino == inode and os.stat("out/rom.bin").st_mode & 0o777 == 0o400

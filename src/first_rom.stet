@@ -1,0 +1,51 @@
+// Puts a ROM into an empty folder.
+//
+// rom.bin comes last, and until then it waits under the name of one that's been set aside. So a run
+// that ends early leaves either just scratch files, or what the next run takes for an earlier ROM.
+
+import io
+import ./earlier_rom { image_name, new_table_name, old_image_name, scratch_names, table_name }
+import ./target_folder { check_empty }
+
+// The caller has to keep the folder locked.
+pub fn fill(
+  folder: io.Folder,
+  write_image: fn(fn([u8]) fails io.Error) fails io.Error,
+  write_table: fn(fn([u8]) fails io.Error) fails io.Error,
+) {
+  check_empty(folder, but_for: scratch_names)
+  {
+    remove_scratch(folder)
+    write_draft(folder, image_name, old_image_name, write_image)
+    write_draft(folder, table_name, new_table_name, write_table)
+
+    // A power cut mustn't leave assets.inc by itself, which the next run would refuse.
+    folder.sync()
+
+    // The writing may have taken a long time.
+    check_empty(folder, but_for: scratch_names)
+  } catch failure {
+    // The first failure is the one to report. The next run removes what this one can't.
+    remove_scratch(folder) catch _ {}
+    fail failure
+  }
+
+  folder.rename_new(new_table_name, table_name)
+  folder.rename_new(old_image_name, image_name)
+}
+
+// A failure names the file that the user knows, and not its draft.
+fn write_draft(
+  folder: io.Folder,
+  name: Str,
+  at: Str,
+  write: fn(fn([u8]) fails io.Error) fails io.Error,
+) {
+  folder.stage_with(name, at: at, fill: write) catch failure {
+    fail folder.error(name, failure.reason)
+  }
+}
+
+fn remove_scratch(folder: io.Folder) {
+  for name in scratch_names { folder.remove(name) }
+}
