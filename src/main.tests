@@ -907,3 +907,116 @@ test "whatever fails, a folder that was empty keeps its identity" with scenarios
     expect identity_of("mine") == before
   })
 }
+
+fn names_in(folder: Path) -> List<Text> {
+  main_host().run_function(() => io.list_names(folder) catch e { panic("{e}") })
+}
+
+test "whatever fails as rom fills a folder, there's a whole ROM or no rom.bin, and it can go on"
+    with scenarios {
+  with_earlier_rom(() => {
+    make_folder("mine")
+    outcome = simulate(() => run_command("rom game.cart mine"))
+    if each(false, true) { power_loss() }
+
+    expect rom_in("mine") == new_rom or (outcome.exit_code != 0 and rom_in("mine").image is none)
+    expect run_command("rom game.cart mine --bank-size 12 --banks 4 --base 0x8000").exit_code == 0
+    expect rom_in("mine") == rom_in("out") and names_in("mine") == ["assets.inc", "rom.bin"]
+  })
+}
+
+test "whatever stops rom from filling a folder, running it again finishes the work" with scenarios {
+  with_earlier_rom(() => {
+    make_folder("mine")
+    check_all_or_nothing("rom game.cart mine", reads: ["list game.cart"])
+  })
+}
+
+test "whatever fails as extract fills a folder, each asset is whole, and a gap shows"
+    with scenarios {
+  with_earlier_rom(() => {
+    write_file("small/maps/cave", "rag")
+    expect run_command("pack small game.cart").exit_code == 0
+    make_folder("mine")
+    outcome = simulate(() => run_command("extract game.cart mine"))
+    if each(false, true) { power_loss() }
+
+    for name in ["dragon", "maps/cave", "tune"] {
+      if names_in("mine").has(name.cut('/').0) {
+        expect read_file("mine/{name}") == read_file("small/{name}")
+      }
+    }
+
+    left = names_in("mine")
+    if left == ["dragon", "maps", "tune"] { return }
+    expect outcome.exit_code != 0
+    if not left.is_empty() {
+      expect left.has(".partial-tree-of-extract")
+      expect run_command("pack mine again").stderr.ends_with("are for unfinished extracts\n")
+    }
+
+    // It can only be run again if no asset has arrived. The power may fail after any command, and
+    // undo moves, so this looks again.
+    if names_in("mine").size <= 1 {
+      expect run_command("extract game.cart mine") == CommandResult {}
+      expect names_in("mine") == ["dragon", "maps", "tune"]
+    } else {
+      expect run_command("extract game.cart mine") == refused("mine: it already exists")
+      expect names_in("mine").has(".partial-tree-of-extract")
+    }
+  })
+}
+
+test "a refused run leaves an empty folder empty" with scenarios {
+  with_earlier_rom(() => {
+    make_folder("mine")
+    for (cart, names) in [
+      ("clash", ["+", "a", "a/b"]),
+      ("scratch", ["+", ".partial-tree-of-extract", "a"]),
+    ] {
+      write_file(cart, samples.encode(names.map(name => Entry { name, start: 0, size: 1 }), "!"))
+    }
+
+    arguments = each("extract clash", "extract scratch", "rom game.cart --bank-size 9")
+    outcome = run_command("{arguments} mine")
+    expect outcome.exit_code == 1 and outcome == run_command("{arguments} fresh")
+    expect names_in("mine").is_empty()
+  })
+}
+
+test "a full disk leaves an empty folder empty" with scenarios {
+  with_earlier_rom(() => {
+    make_folder("mine")
+    free_bytes = each(0, 5, 15)
+    main_host().edit_disk(disk => { disk.free_bytes = free_bytes })
+    outcome = run_command("{each("rom", "extract")} game.cart mine")
+    expect outcome.exit_code == 1 and outcome.stderr.ends_with(": the disk is full\n")
+    expect names_in("mine").is_empty()
+  })
+}
+
+test "two runs that fill one folder act as if one ran after the other" with scenarios {
+  with_earlier_rom(() => {
+    make_folder("mine")
+    first = each("rom game.cart mine", "extract game.cart mine")
+    second = each("rom game.cart mine --bank-size 12", "extract game.cart mine")
+    check_concurrent(first, second, busy: ["busy"])
+  })
+}
+
+test "a file that appears while a folder is being filled isn't replaced" with scenarios {
+  with_earlier_rom(() => {
+    make_folder("mine")
+    (command, name) = each(("rom", "rom.bin"), ("rom", "assets.inc"), ("extract", "tune"))
+    operation = each(1..=200)
+    (_, meanwhile) = sim.pause_at_file_operation(
+      operation,
+      1m,
+      () => run_command("{command} game.cart mine"),
+      _ => write_file("mine/{name}", "notes"),
+    )
+
+    if operation == 200 { expect meanwhile is none }  // So no operation was left out.
+    if meanwhile is not none { expect read_file("mine/{name}") == "notes" }
+  })
+}
