@@ -173,7 +173,7 @@ pub fn EarlierRom.replace(
   }
 }
 
-spec fn is_scratch(name: Str) -> Bool { name.starts_with(".partial-tree-of-") }
+pub spec fn is_scratch(name: Str) -> Bool { name.starts_with(".partial-tree-of-") }
 
 spec fn is_ours(name: Str) -> Bool {
   name == "rom.bin" or name == "assets.inc" or is_scratch(name)

@@ -4,7 +4,9 @@
 // that ends early leaves either just scratch files, or what the next run takes for an earlier ROM.
 
 import io
-import ./earlier_rom { image_name, new_table_name, old_image_name, scratch_names, table_name }
+import ./earlier_rom {
+  image_name, is_scratch, new_table_name, old_image_name, scratch_names, table_name,
+}
 import ./target_folder { check_empty }
 
 // The caller has to keep the folder locked.
@@ -13,6 +15,36 @@ pub fn fill(
   write_image: fn(fn([u8]) fails io.Error) fails io.Error,
   write_table: fn(fn([u8]) fails io.Error) fails io.Error,
 ) {
+  // No file is replaced, and only scratch files are written or removed, all in this folder.
+  claim before io.Folder.stage_with(place, _, at, _, _, drafts, _) {
+    identical(place, folder) and drafts is none and is_scratch(at)
+  }
+
+  claim before io.Folder.remove(place, name, _) { identical(place, folder) and is_scratch(name) }
+  claim never uses files except [
+    files.read,
+    io.Folder.sync,
+    io.Folder.stage_with,
+    io.Folder.remove,
+    io.Folder.rename_new,
+    write_image,
+    write_table,
+  ]
+
+  // Nothing moves until both drafts are written, and rom.bin only comes after its assets.inc.
+  claim before io.Folder.rename_new(place, from, to, durable, into) {
+    identical(place, folder)
+      and into is none
+      and is_scratch(from)
+      and durable
+      and io.Folder.stage_with(at: old_image_name, durable: true) returned _
+      and io.Folder.stage_with(at: new_table_name, durable: true) returned _
+      and (to == "assets.inc"
+        or (to == "rom.bin" and io.Folder.rename_new(to: "assets.inc") returned _))
+  }
+
+  claim if succeeds { io.Folder.rename_new(to: "rom.bin") returned _ }
+
   check_empty(folder, but_for: scratch_names)
   {
     remove_scratch(folder)

@@ -171,6 +171,8 @@ pub fn Rom.save(self, path: Path) {
   }
 
   claim before TreeWriter.add_file(_, name, _, _) { name == "rom.bin" or name == "assets.inc" }
+  claim before earlier_rom.find(folder) { is_locked_target(folder, path) }
+  claim before first_rom.fill(folder, _, _) { is_locked_target(folder, path) }
   claim if succeeds {
     file_trees.save_tree_with returned _
       or EarlierRom.replace returned _
@@ -198,6 +200,12 @@ pub fn Rom.save(self, path: Path) {
 
   // The run that made the folder may have failed before its name was safely on the disk.
   io.sync_parent(path)
+}
+
+spec fn is_locked_target(folder: io.Folder, path: Path) -> Bool {
+  (any target_folder.make_or_open(named, _) returned some(opened) {
+    named == path and identical(opened, folder)
+  }) and any io.Folder.lock(locked, _, _) returned _ { identical(locked, folder) }
 }
 
 // The folder appears whole or not at all, and only if its name is free.

@@ -61,6 +61,22 @@ const tree_name = ".tree"
 // Has `make` create a tree in a scratch folder inside this empty one, and moves its contents up.
 // The scratch folder is the last to go, so it shows that the work is unfinished.
 pub fn fill(folder: io.Folder, path: Path, make: fn(Path) fails error.Error) {
+  // No file is replaced, and nothing is removed but the scratch folder.
+  claim before io.Folder.remove_tree(place, name, _) {
+    identical(place, folder) and name == ".partial-tree-of-extract"
+  }
+
+  claim never uses files except [
+    files.read,
+    io.Folder.lock,
+    io.Folder.make_folders,
+    io.Folder.rename_new,
+    io.Folder.remove_tree,
+    io.Folder.sync,
+    io.sync_parent,
+    make,
+  ]
+
   check_empty(folder, but_for: [scratch_name])
   {
     _lock = folder.lock(wait: 0s)
