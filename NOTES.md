@@ -1,8 +1,7 @@
 # Notes
 
 ## Open questions
-- Should `rom` refuse to replace a rom.bin or an assets.inc that's read-only? The ticket gives no
-  such refusal, so it's replaced, and the new file is read-only too.
+None.
 
 ## Rules that must always hold
 1. Every asset reads back as one unbroken slice of the cartridge, identical to the original.
@@ -56,7 +55,7 @@
 - `pack` prints no summary if the cartridge goes to standard output, as with `/dev/stdout`.
 - An empty asset is allowed. It lies at 0, and shares nothing.
 - The assets together, and the cartridge, each have to be under 4 GiB, as offsets have 32 bits.
-- A game of hundreds of megabytes needn't pack quickly if it has a long blank asset.
+- A game of hundreds of megabytes needn't pack quickly if it has a long blank asset or tone.
 - A cartridge is also refused if it has bytes after its end, a wrong checksum, or names that are
   invalid, repeated or out of order.
 - A cartridge that comes through a pipe is held whole before it's checked, and refused at 4 GiB.
