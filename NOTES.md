@@ -78,8 +78,8 @@ None.
 - `pack` and `extract` refuse a path of more than 128 parts, as `a/b/c` has three. The other
   commands read a cartridge that has one.
 - An `extract` or a `rom` that's killed leaves a scratch folder, `.partial-tree-of-…`, beside a new
-  target. `pack` refuses such a name, in capitals too, and even an empty folder's. So does `extract`,
-  in a cartridge from elsewhere, whose assets `cat` and `rom` can still read.
+  target. `pack` refuses such a name, in capitals too, and even an empty folder's. So does
+  `extract`, in a cartridge from elsewhere, whose assets `cat` and `rom` can still read.
 - `extract` may sync the whole disk. It does so several times while it writes a cartridge of 256
   assets or more, and so waits for what other programs have written there.
 - Assets share bytes only if they lie on the same bytes of the cartridge. Equal bytes in two places
