@@ -1,38 +1,29 @@
 # Notes
 
-## Open questions
-None.
-
 ## Rules that must always hold
-1. Every asset reads back as one unbroken slice of the cartridge, identical to the original.
-2. The packed data is never longer than the assets laid end to end. The header, the directory and
-   the names aren't counted, so a cartridge of assets that share little is larger than they are.
+1. Every asset reads back as one unbroken slice, identical to the original. In a ROM it lies whole
+   inside one bank, just where the table says, under a symbol that no other asset has.
+2. Neither the packed data nor a ROM's used bytes are ever more than the assets laid end to end, and
+   a ROM never has more banks than I allowed. The header, the directory and the names aren't
+   counted, so a cartridge of assets that share little is larger than they are.
 3. An asset that's found whole inside another takes no room, and the rest are joined longest overlap
    first.
 4. A cartridge that's truncated, or whose directory points outside it, is refused. No cartridge
    crashes the tool.
 5. The report names the assets that share bytes, all of them and no others.
-6. Extracting never replaces a file of mine, or writes outside the folder that I named.
-7. Twenty thousand assets totalling a few megabytes pack in seconds, whatever their bytes are.
-8. `pack` only makes a cartridge that `extract` can give back.
-9. `pack` never replaces a file of mine, unless it's empty or begins as a cartridge does.
-10. I can pack again over an old cartridge, even one that has lost its end, so long as its first four
-    bytes can be read.
-11. In a ROM, every asset lies whole inside one bank, identical to the original, just where the table
-    says, and no two assets have the same symbol.
-12. A ROM's used bytes are never more than the assets laid end to end, and it never has more banks
-    than I allowed.
-13. `rom` never replaces or removes a file of mine, other than an earlier ROM's rom.bin and
-    assets.inc, or writes outside the folder that I named.
-14. `rom` takes seconds at most for 200,000 assets, however many banks they fill.
-15. I can run `rom` again into the folder that it made, and get the same two files, byte for byte, as
-    in a new folder.
-16. A refused run leaves the earlier ROM as it was, and no crash or failing disk leaves a rom.bin
-    beside another build's assets.inc, whatever earlier runs left there.
-17. A cartridge that `pack` makes has every file below my folder that isn't hidden, none that is, and
-    no subfolder's earlier ROM.
-18. A folder that I made, and a ROM that's rebuilt, keep their permissions, even after an
+6. A cartridge that `pack` makes has every file below my folder that isn't hidden, none that is, and
+   no subfolder's earlier ROM, and `extract` can give it back.
+7. `pack` never replaces a file of mine, unless it's empty or begins as a cartridge does. I can
+   always pack over an old cartridge whose first four bytes can be read, even if it has lost its end.
+8. `extract` never replaces a file of mine, or writes outside the folder that I named.
+9. `rom` never writes outside the folder that I named, or replaces or removes a file of mine other
+   than an earlier ROM's rom.bin and assets.inc. Running it again into its own folder gives the same
+   two files as a new folder would get. A refused run leaves them as they were, and no crash or
+   failing disk leaves a rom.bin beside another build's assets.inc, whatever earlier runs left there.
+10. A folder that I made, and a ROM that's rebuilt, keep their permissions, even after an
     interrupted run.
+11. Twenty thousand assets totalling a few megabytes pack in seconds, whatever their bytes are. `rom`
+    takes seconds at most for 200,000 assets, however many banks they fill.
 
 ## Other rules
 - Among overlaps of one length, the one whose bytes sort last is joined first. Then the left piece
