@@ -35,6 +35,11 @@ fn refused(message: Str) -> CommandResult {
   CommandResult { exit_code: 1, stderr: "cartpack: {message}\n" }
 }
 
+// Everything that's directly in the folder, hidden or not.
+fn names_in(folder: Path) -> List<Text> {
+  main_host().run_function(() => io.list_names(folder) catch e { panic("{e}") })
+}
+
 const summary = "5 assets, 31 bytes end to end, 14 bytes packed, 150 bytes with the directory\n"
 
 test "pack, and then list" with scenarios {
@@ -84,8 +89,8 @@ test "pack leaves a source file alone, and replaces a cartridge" with scenarios 
     write_file("src/game.s", "start: lda #0\n")
     path = each("src/game.s", "./src//game.s", "small/../src/./game.s")
     expect run_command("pack small {path}") == not_replaced(path)
+    expect read_file("src/game.s") == "start: lda #0\n" and names_in("src") == ["game.s"]
 
-    // The file has its bytes, and nothing has been left beside it.
     expect run_command("pack src out.cart") == CommandResult {
       stdout: "1 asset, 14 bytes end to end, 14 bytes packed, 52 bytes with the directory\n",
     }
@@ -472,7 +477,10 @@ test "rom makes banks, and a table of addresses" with scenarios {
       SIZE_TUNES_C3A9 = 7
       """
 
-    // The folder holds nothing else.
+    expect read_file("out/assets.inc") == "{addresses}\n"
+    expect names_in("out") == ["assets.inc", "rom.bin"]
+
+    // A ROM's own folder can be packed.
     expect run_command("pack out out.cart") == CommandResult {
       stdout: "2 assets, 349 bytes end to end, 349 bytes packed, 410 bytes with the directory\n",
     }
@@ -514,8 +522,9 @@ test "rom gives the first refusal that applies, and makes nothing" with scenario
       ("clash.cart --bank-size 12 --banks 0xffffffff", "Horn and horn have the same symbol"),
     )
 
+    before = names_in(".")
     expect run_command("rom {arguments} out") == refused(message)
-    expect run_command("pack out out.cart") == refused("out: no such file or folder")
+    expect names_in(".") == before
   })
 }
 
@@ -543,9 +552,8 @@ test "whatever fails, rom writes both files or neither" with scenarios {
     outcome = simulate(() => run_command("rom game.cart out --bank-size 12"))
     if outcome.exit_code == 0 { power_loss() }
 
-    packing = run_command("pack out again")
-    if outcome.exit_code == 0 or packing != refused("out: no such file or folder") {
-      expect rom_in("out") == rom_in("fresh") and packing == run_command("pack fresh again")
+    if outcome.exit_code == 0 or names_in(".").has("out") {
+      expect rom_in("out") == rom_in("fresh") and names_in("out") == ["assets.inc", "rom.bin"]
     }
   })
 }
@@ -610,9 +618,9 @@ test "rom builds again into the folder that it made" with scenarios {
     expect run_command("rom game.cart out --bank-size 12 --banks 1")
       == refused("the assets need 2 banks")
     expect run_command("extract game.cart out") == refused("out: it already exists")
-    expect rom_in("out") == new_rom
+    expect rom_in("out") == new_rom and names_in("out") == ["assets.inc", "rom.bin"]
 
-    // The folder holds nothing else.
+    // A ROM's own folder can be packed.
     expect run_command("pack out out.cart") == CommandResult {
       stdout: "2 assets, 105 bytes end to end, 105 bytes packed, 166 bytes with the directory\n",
     }
@@ -682,7 +690,7 @@ test "whatever fails, rom.bin is never beside another build's assets.inc" with s
 
 test "a ROM that the disk has no room for leaves the earlier one, and nothing else" with scenarios {
   with_earlier_rom(() => {
-    (old_rom, old_packing) = (rom_in("out"), run_command("pack out again"))
+    old_rom = rom_in("out")
 
     // There may be room for rom.bin, but there's none for assets.inc.
     free_bytes = each(0, 5, 20)
@@ -691,8 +699,7 @@ test "a ROM that the disk has no room for leaves the earlier one, and nothing el
     expect outcome
       == refused("out/{if free_bytes < 14 { "rom.bin" } else { "assets.inc" }}: the disk is full")
 
-    main_host().edit_disk(disk => { disk.free_bytes = 1_000_000 })
-    expect rom_in("out") == old_rom and run_command("pack out again") == old_packing
+    expect rom_in("out") == old_rom and names_in("out") == ["assets.inc", "rom.bin"]
   })
 }
 
@@ -889,6 +896,7 @@ test "a folder that's free is written to and keeps its identity, however it's na
       expect outcome == run_command("{writer.command} game.cart fresh")
       expect run_command("pack src/mine mine.cart") == run_command("pack fresh fresh.cart")
       expect read_file_bytes("mine.cart") == read_file_bytes("fresh.cart")
+      expect names_in("src/mine").filter(name => name != "saves") == names_in("fresh")
     } else {
       expect outcome == refused("{spelling.path}: it already exists")
       expect read_file_bytes("empty/{writer.name}") is none and rom_in("out") != new_rom
@@ -906,10 +914,6 @@ test "whatever fails, a folder that was empty keeps its identity" with scenarios
     _ = simulate(() => run_command("{command} game.cart mine"))
     expect identity_of("mine") == before
   })
-}
-
-fn names_in(folder: Path) -> List<Text> {
-  main_host().run_function(() => io.list_names(folder) catch e { panic("{e}") })
 }
 
 test "whatever fails as rom fills a folder, there's a whole ROM or no rom.bin, and it can go on"
