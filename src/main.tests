@@ -9,8 +9,15 @@ import sim
 import ./cartridge { Entry }
 import ./samples
 
-// Runs a test's commands on a machine that has a folder of assets.
-fn with_tool(scene: fn()) {
+// Runs a test's commands on a machine that has just these files.
+fn with_files(files: [(Str, [u8])], scene: fn()) {
+  scenarios.run(main, autostart: false, files: files, scene)
+}
+
+fn with_empty_disk(scene: fn()) { with_files([], scene) }
+
+// The folder `game` has five assets, and `other` has one.
+fn with_game(scene: fn()) {
   files = [
     ("game/sprites/dragon", "dragontail".bytes),
     ("game/sprites/wyvern", "dragontail".bytes),
@@ -20,16 +27,30 @@ fn with_tool(scene: fn()) {
     ("other/x", "x".bytes),
   ]
 
-  scenarios.run(main, autostart: false, files: files, scene)
+  with_files(files, scene)
 }
 
-// The same, once the assets have been packed into the file `cart`.
-fn with_cartridge(scene: fn()) {
-  with_tool(() => {
+// Like `with_game`, once `game` has been packed into the file `cart`.
+fn with_packed_game(scene: fn()) {
+  with_game(() => {
     expect run_command("pack game cart").exit_code == 0
     scene()
   })
 }
+
+const game_summary =
+  "5 assets, 31 bytes end to end, 14 bytes packed, 150 bytes with the directory\n"
+
+// The folder `small` has two assets, which have been packed into `small.cart`.
+fn with_small_game(scene: fn()) {
+  with_files([("small/dragon", "dragontail".bytes), ("small/tune", "tailspin".bytes)], () => {
+    expect run_command("pack small small.cart") == CommandResult { stdout: small_summary }
+    scene()
+  })
+}
+
+const small_summary =
+  "2 assets, 18 bytes end to end, 14 bytes packed, 68 bytes with the directory\n"
 
 fn refused(message: Str) -> CommandResult {
   CommandResult { exit_code: 1, stderr: "cartpack: {message}\n" }
@@ -40,11 +61,9 @@ fn names_in(folder: Path) -> List<Text> {
   main_host().run_function(() => io.list_names(folder) catch e { panic("{e}") })
 }
 
-const summary = "5 assets, 31 bytes end to end, 14 bytes packed, 150 bytes with the directory\n"
-
 test "pack, and then list" with scenarios {
-  with_tool(() => {
-    expect run_command("pack game cart") == CommandResult { stdout: summary }
+  with_game(() => {
+    expect run_command("pack game cart") == CommandResult { stdout: game_summary }
     directory = """
            start       size  name
                1          3  maps/cave
@@ -53,12 +72,12 @@ test "pack, and then list" with scenarios {
                0         10  sprites/wyvern
                6          8  tunes/bass
       """
-    expect run_command("list cart") == CommandResult { stdout: "{directory}\n{summary}" }
+    expect run_command("list cart") == CommandResult { stdout: "{directory}\n{game_summary}" }
   })
 }
 
 test "pack refuses what it can't pack, and saves nothing" with scenarios {
-  with_tool(() => {
+  with_game(() => {
     expect run_command("pack nowhere cart") == refused("nowhere: no such file or folder")
     expect run_command("pack game game/maps/cave")
       == refused("game/maps/cave: the cartridge can't be inside the folder that's being packed")
@@ -74,18 +93,8 @@ fn not_replaced(path: Str) -> CommandResult {
   refused("{path}: it isn't a cartridge, so it won't be replaced")
 }
 
-// Two assets, and what packing them prints.
-fn write_small_game() {
-  write_file("small/dragon", "dragontail")
-  write_file("small/tune", "tailspin")
-}
-
-const small_summary =
-  "2 assets, 18 bytes end to end, 14 bytes packed, 68 bytes with the directory\n"
-
 test "pack leaves a source file alone, and replaces a cartridge" with scenarios {
-  with_tool(() => {
-    write_small_game()
+  with_small_game(() => {
     write_file("src/game.s", "start: lda #0\n")
     path = each("src/game.s", "./src//game.s", "small/../src/./game.s")
     expect run_command("pack small {path}") == not_replaced(path)
@@ -108,8 +117,7 @@ test "pack leaves a source file alone, and replaces a cartridge" with scenarios 
 }
 
 test "pack replaces a file that's empty, or begins as a cartridge does" with scenarios {
-  with_tool(() => {
-    write_small_game()
+  with_small_game(() => {
     write_file("cart", each("", "OCP1", "OCP1 and anything else"))
     expect run_command("pack small cart") == CommandResult { stdout: small_summary }
     expect run_command("cat cart tune") == CommandResult { stdout: "tailspin" }
@@ -117,18 +125,18 @@ test "pack replaces a file that's empty, or begins as a cartridge does" with sce
 }
 
 test "a cartridge that has lost its end can be packed over" with scenarios {
-  with_cartridge(() => {
+  with_packed_game(() => {
     image = read_file_bytes("cart") else panic("it was just packed")
     for kept in 4..image.size {
       write_file("cart", image[..kept])
-      expect run_command("pack game cart") == CommandResult { stdout: summary }
+      expect run_command("pack game cart") == CommandResult { stdout: game_summary }
       expect read_file_bytes("cart") == image
     }
   })
 }
 
 test "pack refuses a file that only nearly begins as a cartridge does" with scenarios {
-  with_tool(() => {
+  with_game(() => {
     contents = each("O", "OC", "OCP", "OCP2", "ocp1", "XCP1", " OCP1", "\n", "\0\0\0\0")
     write_file("cart", contents)
     expect run_command("pack game cart") == not_replaced("cart")
@@ -137,7 +145,7 @@ test "pack refuses a file that only nearly begins as a cartridge does" with scen
 }
 
 test "a file that appears while the assets are being read isn't replaced" with scenarios {
-  with_tool(() => {
+  with_game(() => {
     operation = each(1..=60)
     (packing, meanwhile) = sim.pause_at_file_operation(
       operation,
@@ -159,7 +167,7 @@ test "a file that appears while the assets are being read isn't replaced" with s
 }
 
 test "a wrong command line exits with 2" with scenarios {
-  with_tool(() => {
+  with_game(() => {
     expect run_command(
       each("", "pack game", "squash game cart", "shares cart --at-least 0")
     ).exit_code == 2
@@ -167,7 +175,7 @@ test "a wrong command line exits with 2" with scenarios {
 }
 
 test "every asset comes back" with scenarios {
-  with_cartridge(() => {
+  with_packed_game(() => {
     expect run_command("extract cart out") == CommandResult {}
     for name in ["sprites/dragon", "sprites/wyvern", "tunes/bass", "maps/cave", "maps/void"] {
       original = read_file("game/{name}") else panic("it's in the game")
@@ -180,7 +188,7 @@ test "every asset comes back" with scenarios {
 }
 
 test "extract leaves a folder that's in use alone" with scenarios {
-  with_cartridge(() => {
+  with_packed_game(() => {
     write_file("game/maps/cave", "new work")
     expect run_command("extract cart game") == refused("game: it already exists")
     expect read_file("game/maps/cave") == "new work"
@@ -188,7 +196,7 @@ test "extract leaves a folder that's in use alone" with scenarios {
 }
 
 test "whatever fails, extract writes every asset or none" with scenarios {
-  with_tool(() => {
+  with_game(() => {
     write_file("other/y/z", "xz")
     expect run_command("pack other cart").exit_code == 0
     check_all_or_nothing("extract cart out", reads: ["pack out again"])
@@ -196,7 +204,7 @@ test "whatever fails, extract writes every asset or none" with scenarios {
 }
 
 test "shares reports who shares what" with scenarios {
-  with_cartridge(() => {
+  with_packed_game(() => {
     twins = "sprites/dragon = sprites/wyvern: identical, 10 bytes\n"
     cave = "sprites/dragon[1..4] = maps/cave[0..3]: 3 bytes, 726167\n"
     bass = "sprites/dragon[6..10] = tunes/bass[0..4]: 4 bytes, 7461696c\n"
@@ -206,7 +214,7 @@ test "shares reports who shares what" with scenarios {
 }
 
 test "shares reports on one asset" with scenarios {
-  with_cartridge(() => {
+  with_packed_game(() => {
     lines = """
       sprites/wyvern[0..10] = sprites/dragon[0..10]: 10 bytes, 647261676f6e7461...
       sprites/wyvern[6..10] = tunes/bass[0..4]: 4 bytes, 7461696c
@@ -224,7 +232,7 @@ const readers: List<Text> = [
 ]
 
 test "a damaged cartridge is refused" with scenarios {
-  with_cartridge(() => {
+  with_packed_game(() => {
     var image = read_file_bytes("cart") else panic("it was just packed")
     write_file("bad", image[..image.size - 1])
     for command in readers {
@@ -253,7 +261,7 @@ test "every reader refuses what the decoder does, for the same reason" (
   byte: u8,
   is_mended: Bool,
 ) with scenarios {
-  with_cartridge(() => {
+  with_packed_game(() => {
     var image = read_file_bytes("cart") else panic("it was just packed")
     image[place % image.size] = byte
     if is_mended {
@@ -272,7 +280,7 @@ test "every reader refuses what the decoder does, for the same reason" (
 
 test "a name that leads out of the folder is refused, however many assets there are"
     with scenarios {
-  with_tool(() => {
+  with_empty_disk(() => {
     // Hundreds of assets are extracted on all cores, and plain names take the quick check.
     count = each(1, 300)
     names = List.filled_by(count, i => "a/{i.zero_pad(3)}") + [each("b/../../x", "é/../../x")]
@@ -286,7 +294,7 @@ test "a name that leads out of the folder is refused, however many assets there 
 }
 
 test "whatever fails, the cartridge is the old one or the new one" with scenarios {
-  with_cartridge(() => check_all_or_nothing("pack other cart", reads: ["list cart"]))
+  with_packed_game(() => check_all_or_nothing("pack other cart", reads: ["list cart"]))
 }
 
 table Concurrent | arguments: Str {
@@ -299,11 +307,11 @@ test "two commands at once act as if one ran after the other" (
   first: Concurrent,
   second: Concurrent,
 ) with scenarios {
-  with_cartridge(() => check_concurrent(first.arguments, second.arguments))
+  with_packed_game(() => check_concurrent(first.arguments, second.arguments))
 }
 
 test "pack finds files of any size, in order of their whole paths" with scenarios {
-  with_tool(() => {
+  with_empty_disk(() => {
     // A slash sorts between a dot and a digit, and the large file doesn't fit the reader's buffer.
     names = ["a.x", "a/b.x", "a/b/c", "a/b0", "a0", "large", "é/ü"]
     for name in names {
@@ -320,8 +328,7 @@ test "pack finds files of any size, in order of their whole paths" with scenario
 }
 
 test "pack leaves out what's hidden" with scenarios {
-  with_tool(() => {
-    write_small_game()
+  with_small_game(() => {
     write_file("small/.git/HEAD", "ref: refs/heads/main\n")
     write_file("small/.gitignore", "*.bak\n")
     write_file("small/sprites/.dragon.swp", "draft")
@@ -332,7 +339,7 @@ test "pack leaves out what's hidden" with scenarios {
 }
 
 test "the packed folder's own name may be hidden" with scenarios {
-  with_tool(() => {
+  with_empty_disk(() => {
     write_file(".game/boot.v1/rom.bin", "boot")
     write_file(".game/boot.v1/assets.inc", "BANKS = 4\n")
     write_file(".game/.notes", "todo")
@@ -344,7 +351,7 @@ test "the packed folder's own name may be hidden" with scenarios {
 }
 
 test "pack refuses what an interrupted extract has left in the folder" with scenarios {
-  with_tool(() => {
+  with_game(() => {
     name = ".partial-tree-of-levels/tree/cave"
     write_file("game/{name}", "half of a c")
     expect run_command("pack game cart")
@@ -386,7 +393,7 @@ fn is_packed_and_given_back(name: Str) -> Bool {
 
 test "whatever pack takes, extract gives back" (folders: List<OddPart>, file: OddPart)
     with scenarios {
-  with_tool(() => {
+  with_empty_disk(() => {
     parts = folders.last_items(3) + [file]
     name = parts.map(part => part.text).join("/")
     if parts.first_where(part => part.text.starts_with(".")) is some(first) and first.is_ordinary {
@@ -402,7 +409,7 @@ test "a cartridge that already has hidden names gives them back" (
   folders: List<OddPart>,
   file: OddPart,
 ) with scenarios {
-  with_tool(() => {
+  with_empty_disk(() => {
     parts = folders.last_items(3) + [file]
     name = parts.map(part => part.text).join("/")
     write_file("cart", samples.encode([Entry { name, start: 0, size: 1 }], "x"))
@@ -413,7 +420,7 @@ test "a cartridge that already has hidden names gives them back" (
 }
 
 test "extract refuses a name that's nested too deeply, and cat still reads it" with scenarios {
-  with_tool(() => {
+  with_empty_disk(() => {
     name = "d/".repeat(200) + "x"
     write_file("deep", samples.encode([Entry { name, start: 0, size: 1 }], "!"))
     expect run_command("extract deep out")
@@ -423,25 +430,26 @@ test "extract refuses a name that's nested too deeply, and cat still reads it" w
 }
 
 test "pack and extract take paths of up to 128 parts, and no more" with scenarios {
-  with_tool(() => {
+  with_empty_disk(() => {
     depth = each(127, 128, 129, 130)
     expect is_packed_and_given_back("d/".repeat(depth - 1) + "x") == (depth <= 128)
   })
 }
 
-// The same, once six assets have been packed into the file `game.cart`.
-fn with_game(scene: fn()) {
+// The folder `quest` has six assets, which fill two small banks. They've been packed into
+// `quest.cart`.
+fn with_quest(scene: fn()) {
   files = [
-    ("game/blank", "".bytes),
-    ("game/dragon", "dragontail".bytes),
-    ("game/horn", "rago".bytes),
-    ("game/maps/cave-1", "xy".bytes),
-    ("game/tune", "tailspin".bytes),
-    ("game/tunes/é", "spinach".bytes),
+    ("quest/blank", "".bytes),
+    ("quest/dragon", "dragontail".bytes),
+    ("quest/horn", "rago".bytes),
+    ("quest/maps/cave-1", "xy".bytes),
+    ("quest/tune", "tailspin".bytes),
+    ("quest/tunes/é", "spinach".bytes),
   ]
 
-  scenarios.run(main, autostart: false, files: files, () => {
-    expect run_command("pack game game.cart") == CommandResult {
+  with_files(files, () => {
+    expect run_command("pack quest quest.cart") == CommandResult {
       stdout: "6 assets, 31 bytes end to end, 19 bytes packed, 149 bytes with the directory\n",
     }
 
@@ -450,8 +458,8 @@ fn with_game(scene: fn()) {
 }
 
 test "rom makes banks, and a table of addresses" with scenarios {
-  with_game(() => {
-    expect run_command("rom game.cart out --bank-size 12 --base 0x8000") == CommandResult {
+  with_quest(() => {
+    expect run_command("rom quest.cart out --bank-size 12 --base 0x8000") == CommandResult {
       stdout: "6 assets, 31 bytes end to end, 23 bytes used, 24 bytes in 2 banks\n",
     }
 
@@ -490,8 +498,8 @@ test "rom makes banks, and a table of addresses" with scenarios {
 }
 
 test "with no bank size, the ROM is the packed data" with scenarios {
-  with_game(() => {
-    expect run_command("rom game.cart flat") == CommandResult {
+  with_quest(() => {
+    expect run_command("rom quest.cart flat") == CommandResult {
       stdout: "6 assets, 31 bytes end to end, 19 bytes used, 19 bytes in 1 bank\n",
     }
 
@@ -500,8 +508,8 @@ test "with no bank size, the ROM is the packed data" with scenarios {
 }
 
 test "a ROM is padded to the banks of its chip" with scenarios {
-  with_game(() => {
-    expect run_command("rom game.cart chip --bank-size 0x20 --banks 2") == CommandResult {
+  with_quest(() => {
+    expect run_command("rom quest.cart chip --bank-size 0x20 --banks 2") == CommandResult {
       stdout: "6 assets, 31 bytes end to end, 19 bytes used, 64 bytes in 2 banks\n",
     }
 
@@ -510,13 +518,13 @@ test "a ROM is padded to the banks of its chip" with scenarios {
 }
 
 test "rom gives the first refusal that applies, and makes nothing" with scenarios {
-  with_game(() => {
-    write_file("game/Horn", "rago")
-    expect run_command("pack game clash.cart").exit_code == 0
+  with_quest(() => {
+    write_file("quest/Horn", "rago")
+    expect run_command("pack quest clash.cart").exit_code == 0
     (arguments, message) = each(
-      ("game.cart --bank-size 9", "dragon: its 10 bytes don't fit in a bank"),
-      ("game.cart --bank-size 12 --banks 1", "the assets need 2 banks"),
-      ("game.cart --bank-size 0x10000 --banks 0x10000", "the ROM has to be under 4 GiB"),
+      ("quest.cart --bank-size 9", "dragon: its 10 bytes don't fit in a bank"),
+      ("quest.cart --bank-size 12 --banks 1", "the assets need 2 banks"),
+      ("quest.cart --bank-size 0x10000 --banks 0x10000", "the ROM has to be under 4 GiB"),
       ("clash.cart --bank-size 7 --banks 0xffffffff", "dragon: its 10 bytes don't fit in a bank"),
       ("clash.cart --bank-size 12 --banks 1", "Horn and horn have the same symbol"),
       ("clash.cart --bank-size 12 --banks 0xffffffff", "Horn and horn have the same symbol"),
@@ -529,27 +537,28 @@ test "rom gives the first refusal that applies, and makes nothing" with scenario
 }
 
 test "wrong options for rom exit with 2" with scenarios {
-  with_game(() => {
-    outcome =
-      run_command("rom game.cart {each("", "out --banks 2", "out --bank-size 0", "out --base 1k")}")
+  with_quest(() => {
+    outcome = run_command(
+      "rom quest.cart {each("", "out --banks 2", "out --bank-size 0", "out --base 1k")}"
+    )
     expect outcome.exit_code == 2 and outcome.stdout == "" and read_file("out/rom.bin") is none
   })
 }
 
 test "rom leaves a folder that's in use alone" with scenarios {
-  with_game(() => {
-    target = each("game", "game/horn")
+  with_quest(() => {
+    target = each("quest", "quest/horn")
     refusal = refused("{target}: it already exists")
-    expect run_command("extract game.cart {target}") == refusal
-    expect run_command("rom game.cart {target} --bank-size 12") == refusal
-    expect read_file("game/horn") == "rago" and read_file_bytes("game/rom.bin") is none
+    expect run_command("extract quest.cart {target}") == refusal
+    expect run_command("rom quest.cart {target} --bank-size 12") == refusal
+    expect read_file("quest/horn") == "rago" and read_file_bytes("quest/rom.bin") is none
   })
 }
 
 test "whatever fails, rom writes both files or neither" with scenarios {
-  with_game(() => {
-    expect run_command("rom game.cart fresh --bank-size 12").exit_code == 0
-    outcome = simulate(() => run_command("rom game.cart out --bank-size 12"))
+  with_quest(() => {
+    expect run_command("rom quest.cart fresh --bank-size 12").exit_code == 0
+    outcome = simulate(() => run_command("rom quest.cart out --bank-size 12"))
     if outcome.exit_code == 0 { power_loss() }
 
     if outcome.exit_code == 0 or names_in(".").has("out") {
@@ -561,26 +570,24 @@ test "whatever fails, rom writes both files or neither" with scenarios {
 // The second run may be replacing the first one's ROM, so the files are compared once it's done.
 test "whatever stops rom from making its folder, running it again finishes the work"
     with scenarios {
-  with_game(() => {
-    check_all_or_nothing("rom game.cart out --bank-size 12", reads: ["list game.cart"])
+  with_quest(() => {
+    check_all_or_nothing("rom quest.cart out --bank-size 12", reads: ["list quest.cart"])
   })
 }
 
 test "of two runs of rom at once, one makes the folder" with scenarios {
   // The other replaces its ROM, or else is told that the folder is busy and can then be run again.
-  with_game(() => {
-    check_concurrent("rom game.cart out", "rom game.cart out --bank-size 12", busy: ["busy"])
+  with_quest(() => {
+    check_concurrent("rom quest.cart out", "rom quest.cart out --bank-size 12", busy: ["busy"])
   })
 }
 
-const old_build = "rom game.cart out --bank-size 12 --banks 4 --base 0x8000"
-const new_build = "rom game.cart out"
+const old_build = "rom small.cart out --bank-size 12 --banks 4 --base 0x8000"
+const new_build = "rom small.cart out"
 
-// Runs a test's commands once the old build has put a ROM of two assets in the folder `out`.
+// Like `with_small_game`, once the old build has put a ROM in the folder `out`.
 fn with_earlier_rom(scene: fn()) {
-  scenarios.run(main, autostart: false, () => {
-    write_small_game()
-    expect run_command("pack small game.cart") == CommandResult { stdout: small_summary }
+  with_small_game(() => {
     expect run_command(old_build) == CommandResult {
       stdout: "2 assets, 18 bytes end to end, 18 bytes used, 48 bytes in 4 banks\n",
     }
@@ -598,7 +605,8 @@ fn rom_in(folder: Str) -> RomFiles {
   }
 }
 
-const new_rom = RomFiles {
+// The ROM of `small.cart`, when no option is given.
+const small_rom = RomFiles {
   image: concat(["dragontailspin"]),
   addresses: "BANK_DRAGON = 0\nADDR_DRAGON = 0\nSIZE_DRAGON = 10\n"
     + "BANK_TUNE = 0\nADDR_TUNE = 6\nSIZE_TUNE = 8\n",
@@ -609,31 +617,31 @@ fn expect_new_build_works() {
     stdout: "2 assets, 18 bytes end to end, 14 bytes used, 14 bytes in 1 bank\n",
   }
 
-  expect rom_in("out") == new_rom
+  expect rom_in("out") == small_rom
 }
 
 test "rom builds again into the folder that it made" with scenarios {
   with_earlier_rom(() => {
     expect_new_build_works()
-    expect run_command("rom game.cart out --bank-size 12 --banks 1")
+    expect run_command("rom small.cart out --bank-size 12 --banks 1")
       == refused("the assets need 2 banks")
-    expect run_command("extract game.cart out") == refused("out: it already exists")
-    expect rom_in("out") == new_rom and names_in("out") == ["assets.inc", "rom.bin"]
+    expect run_command("extract small.cart out") == refused("out: it already exists")
+    expect rom_in("out") == small_rom and names_in("out") == ["assets.inc", "rom.bin"]
 
     // A ROM's own folder can be packed.
     expect run_command("pack out out.cart") == CommandResult {
       stdout: "2 assets, 105 bytes end to end, 105 bytes packed, 166 bytes with the directory\n",
     }
 
-    expect new_rom.addresses == run_command("cat out.cart assets.inc").stdout
+    expect small_rom.addresses == run_command("cat out.cart assets.inc").stdout
   })
 }
 
 test "rom leaves source files alone, though they're named as a ROM's are" with scenarios {
-  with_earlier_rom(() => {
+  with_small_game(() => {
     write_file("src/rom.bin", "boot")
     write_file("src/assets.inc", "BANKS = 4\n")
-    expect run_command("rom game.cart src") == refused("src: it already exists")
+    expect run_command("rom small.cart src") == refused("src: it already exists")
     expect read_file("src/rom.bin") == "boot" and read_file("src/assets.inc") == "BANKS = 4\n"
   })
 }
@@ -650,7 +658,7 @@ test "whatever else is beside an earlier ROM stays" with scenarios {
 test "any build over any other gives just what a first run does" with scenarios {
   with_earlier_rom(() => {
     write_file("nothing.cart", samples.encode([], ""))
-    builds = ["game.cart", "game.cart --bank-size 99 --base 1", "nothing.cart"]
+    builds = ["small.cart", "small.cart --bank-size 99 --base 1", "nothing.cart"]
     expect run_command("rom {each(builds)} out").exit_code == 0
     later = each(builds)
     expect run_command("rom {later} out") == run_command("rom {later} fresh")
@@ -659,19 +667,19 @@ test "any build over any other gives just what a first run does" with scenarios 
 }
 
 test "two runs that replace one ROM take turns" with scenarios {
-  with_earlier_rom(() => check_concurrent(new_build, "rom game.cart out --bank-size 12"))
+  with_earlier_rom(() => check_concurrent(new_build, "rom small.cart out --bank-size 12"))
 }
 
 test "a folder that can't be opened is refused as extract refuses it" with scenarios {
-  with_game(() => {
+  with_quest(() => {
     mode = each(0o000, 0o100, 0o300, 0o400, 0o500)
-    main_host().run_function(() => file_details.chmod("game", mode) catch e { panic("{e}") })
-    expect run_command("rom game.cart game") == run_command("extract game.cart game")
+    main_host().run_function(() => file_details.chmod("quest", mode) catch e { panic("{e}") })
+    expect run_command("rom quest.cart quest") == run_command("extract quest.cart quest")
   })
 }
 
 test "whatever stops rom from replacing a ROM, running it again finishes the work" with scenarios {
-  with_earlier_rom(() => check_all_or_nothing(new_build, reads: ["list game.cart"]))
+  with_earlier_rom(() => check_all_or_nothing(new_build, reads: ["list small.cart"]))
 }
 
 test "whatever fails, rom.bin is never beside another build's assets.inc" with scenarios {
@@ -682,7 +690,7 @@ test "whatever fails, rom.bin is never beside another build's assets.inc" with s
     if each(false, true) { power_loss() }
 
     left = rom_in("out")
-    expect left == new_rom or (outcome.exit_code != 0 and (left == old_rom or left.image is none))
+    expect left == small_rom or (outcome.exit_code != 0 and (left == old_rom or left.image is none))
     expect read_file("out/notes") == "mine"
     expect_new_build_works()
   })
@@ -708,19 +716,19 @@ fn holds_rom(folder: Str) -> CommandResult {
 }
 
 test "a ROM isn't packed into the next one" with scenarios {
-  with_earlier_rom(() => {
-    packed = read_file_bytes("game.cart")
-    expect run_command("rom game.cart small/out").exit_code == 0
-    expect run_command("pack {each("small", "small/")} game.cart") == holds_rom("small/out")
-    expect read_file_bytes("game.cart") == packed
+  with_small_game(() => {
+    packed = read_file_bytes("small.cart")
+    expect run_command("rom small.cart small/out").exit_code == 0
+    expect run_command("pack {each("small", "small/")} small.cart") == holds_rom("small/out")
+    expect read_file_bytes("small.cart") == packed
     expect run_command("pack small/out out.cart").exit_code == 0
   })
 }
 
 test "a ROM in the game is reported after the folder's other faults, and before the cartridge's"
     with scenarios {
-  with_earlier_rom(() => {
-    expect run_command("rom game.cart small/out").exit_code == 0
+  with_small_game(() => {
+    expect run_command("rom small.cart small/out").exit_code == 0
     write_file("notes", "mine")
     expect run_command("pack small notes") == holds_rom("small/out")
 
@@ -733,7 +741,7 @@ test "a ROM in the game is reported after the folder's other faults, and before 
     )
 
     write_file("small/{name}", "x")
-    expect run_command("pack small game.cart") == refused(message)
+    expect run_command("pack small small.cart") == refused(message)
   })
 }
 
@@ -764,7 +772,7 @@ table Beginning | text: Str {
 test "pack refuses just the subfolders whose ROM rom would replace, and names the first" (
   drawn: Map<Subfolder, (Pair, Beginning)>,
 ) with scenarios {
-  with_earlier_rom(() => {
+  with_small_game(() => {
     for folder, (pair, beginning) in drawn {
       write_file("small/{folder.path}/{pair.image}", "old")
       write_file("small/{folder.path}/{pair.addresses}", beginning.text)
@@ -772,7 +780,7 @@ test "pack refuses just the subfolders whose ROM rom would replace, and names th
 
     packing = run_command("pack small again")
     first = Subfolder.all.first_where(folder => {
-      drawn.has(folder) and run_command("rom game.cart small/{folder.path}").exit_code == 0
+      drawn.has(folder) and run_command("rom small.cart small/{folder.path}").exit_code == 0
     })
 
     if first is some(folder) {
@@ -806,25 +814,25 @@ fn make_folder(folder: Path, mode: Int = 0o2770, user: Int = 0, group: Int = 50)
 }
 
 test "an empty folder is filled, and stays the same folder" with scenarios {
-  with_earlier_rom(() => {
+  with_small_game(() => {
     (mode, user) = each((0o777, 1000), (0o2770, 0))
     make_folder("mine", mode, user)
     before = identity_of("mine")
     (command, name, contents) =
       each(("rom", "rom.bin", "dragontailspin"), ("extract", "tune", "tailspin"))
-    expect run_command("{command} game.cart mine").exit_code == 0
+    expect run_command("{command} small.cart mine").exit_code == 0
     expect read_file("mine/{name}") == contents and identity_of("mine") == before
   })
 }
 
 test "a dot names the working folder, and a refusal has the path as it was typed" with scenarios {
-  with_earlier_rom(() => {
+  with_small_game(() => {
     write_file("rom.bin", "old")
     write_file("assets.inc", "BANK_OLD = 0\n")
     write_file("src/maps/cave.s", "rts\n")
-    expect run_command("rom game.cart src/maps") == refused("src/maps: it already exists")
-    expect run_command("extract game.cart .") == refused(".: it already exists")
-    expect run_command("rom game.cart .") == CommandResult {
+    expect run_command("rom small.cart src/maps") == refused("src/maps: it already exists")
+    expect run_command("extract small.cart .") == refused(".: it already exists")
+    expect run_command("rom small.cart .") == CommandResult {
       stdout: "2 assets, 18 bytes end to end, 14 bytes used, 14 bytes in 1 bank\n",
     }
 
@@ -891,15 +899,15 @@ test "a folder that's free is written to and keeps its identity, however it's na
     }
 
     before = if is_folder { identity_of("src/mine") } else { none }
-    outcome = run_command("{writer.command} game.cart {spelling.path}")
+    outcome = run_command("{writer.command} small.cart {spelling.path}")
     if target is :nothing | :empty_folder or (target is :earlier_rom and writer is :rom) {
-      expect outcome == run_command("{writer.command} game.cart fresh")
+      expect outcome == run_command("{writer.command} small.cart fresh")
       expect run_command("pack src/mine mine.cart") == run_command("pack fresh fresh.cart")
       expect read_file_bytes("mine.cart") == read_file_bytes("fresh.cart")
       expect names_in("src/mine").filter(name => name != "saves") == names_in("fresh")
     } else {
       expect outcome == refused("{spelling.path}: it already exists")
-      expect read_file_bytes("empty/{writer.name}") is none and rom_in("out") != new_rom
+      expect read_file_bytes("empty/{writer.name}") is none and rom_in("out") != small_rom
     }
 
     if is_folder { expect identity_of("src/mine") == before }
@@ -907,42 +915,46 @@ test "a folder that's free is written to and keeps its identity, however it's na
 }
 
 test "whatever fails, a folder that was empty keeps its identity" with scenarios {
-  with_earlier_rom(() => {
+  with_small_game(() => {
     make_folder("mine")
     before = identity_of("mine")
     command = each("rom", "extract")
-    _ = simulate(() => run_command("{command} game.cart mine"))
+    _ = simulate(() => run_command("{command} small.cart mine"))
     expect identity_of("mine") == before
   })
 }
 
 test "whatever fails as rom fills a folder, there's a whole ROM or no rom.bin, and it can go on"
     with scenarios {
-  with_earlier_rom(() => {
+  with_small_game(() => {
     make_folder("mine")
-    outcome = simulate(() => run_command("rom game.cart mine"))
+    outcome = simulate(() => run_command("rom small.cart mine"))
     if each(false, true) { power_loss() }
 
-    expect rom_in("mine") == new_rom or (outcome.exit_code != 0 and rom_in("mine").image is none)
-    expect run_command("rom game.cart mine --bank-size 12 --banks 4 --base 0x8000").exit_code == 0
-    expect rom_in("mine") == rom_in("out") and names_in("mine") == ["assets.inc", "rom.bin"]
+    expect rom_in("mine") == small_rom or (outcome.exit_code != 0 and rom_in("mine").image is none)
+    for folder in ["mine", "fresh"] {
+      command = "rom small.cart {folder} --bank-size 12 --banks 4 --base 0x8000"
+      expect run_command(command).exit_code == 0
+    }
+
+    expect rom_in("mine") == rom_in("fresh") and names_in("mine") == ["assets.inc", "rom.bin"]
   })
 }
 
 test "whatever stops rom from filling a folder, running it again finishes the work" with scenarios {
-  with_earlier_rom(() => {
+  with_small_game(() => {
     make_folder("mine")
-    check_all_or_nothing("rom game.cart mine", reads: ["list game.cart"])
+    check_all_or_nothing("rom small.cart mine", reads: ["list small.cart"])
   })
 }
 
 test "whatever fails as extract fills a folder, each asset is whole, and a gap shows"
     with scenarios {
-  with_earlier_rom(() => {
+  with_small_game(() => {
     write_file("small/maps/cave", "rag")
-    expect run_command("pack small game.cart").exit_code == 0
+    expect run_command("pack small small.cart").exit_code == 0
     make_folder("mine")
-    outcome = simulate(() => run_command("extract game.cart mine"))
+    outcome = simulate(() => run_command("extract small.cart mine"))
     if each(false, true) { power_loss() }
 
     for name in ["dragon", "maps/cave", "tune"] {
@@ -962,17 +974,17 @@ test "whatever fails as extract fills a folder, each asset is whole, and a gap s
     // It can only be run again if no asset has arrived. The power may fail after any command, and
     // undo moves, so this looks again.
     if names_in("mine").size <= 1 {
-      expect run_command("extract game.cart mine") == CommandResult {}
+      expect run_command("extract small.cart mine") == CommandResult {}
       expect names_in("mine") == ["dragon", "maps", "tune"]
     } else {
-      expect run_command("extract game.cart mine") == refused("mine: it already exists")
+      expect run_command("extract small.cart mine") == refused("mine: it already exists")
       expect names_in("mine").has(".partial-tree-of-extract")
     }
   })
 }
 
 test "a refused run leaves an empty folder empty" with scenarios {
-  with_earlier_rom(() => {
+  with_small_game(() => {
     make_folder("mine")
     for (cart, names) in [
       ("clash", ["+", "a", "a/b"]),
@@ -981,7 +993,7 @@ test "a refused run leaves an empty folder empty" with scenarios {
       write_file(cart, samples.encode(names.map(name => Entry { name, start: 0, size: 1 }), "!"))
     }
 
-    arguments = each("extract clash", "extract scratch", "rom game.cart --bank-size 9")
+    arguments = each("extract clash", "extract scratch", "rom small.cart --bank-size 9")
     outcome = run_command("{arguments} mine")
     expect outcome.exit_code == 1 and outcome == run_command("{arguments} fresh")
     expect names_in("mine").is_empty()
@@ -989,34 +1001,34 @@ test "a refused run leaves an empty folder empty" with scenarios {
 }
 
 test "a full disk leaves an empty folder empty" with scenarios {
-  with_earlier_rom(() => {
+  with_small_game(() => {
     make_folder("mine")
     free_bytes = each(0, 5, 15)
     main_host().edit_disk(disk => { disk.free_bytes = free_bytes })
-    outcome = run_command("{each("rom", "extract")} game.cart mine")
+    outcome = run_command("{each("rom", "extract")} small.cart mine")
     expect outcome.exit_code == 1 and outcome.stderr.ends_with(": the disk is full\n")
     expect names_in("mine").is_empty()
   })
 }
 
 test "two runs that fill one folder act as if one ran after the other" with scenarios {
-  with_earlier_rom(() => {
+  with_small_game(() => {
     make_folder("mine")
-    first = each("rom game.cart mine", "extract game.cart mine")
-    second = each("rom game.cart mine --bank-size 12", "extract game.cart mine")
+    first = each("rom small.cart mine", "extract small.cart mine")
+    second = each("rom small.cart mine --bank-size 12", "extract small.cart mine")
     check_concurrent(first, second, busy: ["busy"])
   })
 }
 
 test "a file that appears while a folder is being filled isn't replaced" with scenarios {
-  with_earlier_rom(() => {
+  with_small_game(() => {
     make_folder("mine")
     (command, name) = each(("rom", "rom.bin"), ("rom", "assets.inc"), ("extract", "tune"))
     operation = each(1..=200)
     (_, meanwhile) = sim.pause_at_file_operation(
       operation,
       1m,
-      () => run_command("{command} game.cart mine"),
+      () => run_command("{command} small.cart mine"),
       _ => write_file("mine/{name}", "notes"),
     )
 
