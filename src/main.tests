@@ -2,7 +2,9 @@
 // that they share, and the tests that aren't about any one command.
 import file_details
 import io
-import server/scenarios { CommandResult, main_host, read_file, read_file_bytes, run_command }
+import server/scenarios {
+  CommandResult, main_host, read_file, read_file_bytes, run_command, write_file,
+}
 
 // Runs a test's commands on a machine that has just these files.
 pub fn with_files(files: [(Str, [u8])], scene: fn()) {
@@ -102,5 +104,57 @@ test "a wrong command line exits with 2" with scenarios {
     expect run_command(
       each("", "pack game", "squash game cart", "shares cart --at-least 0")
     ).exit_code == 2
+  })
+}
+
+test "a game goes through every command, and comes back as it was" with scenarios {
+  assets = [
+    ("maps/cave", "rag"),
+    ("maps/void", ""),
+    ("sprites/dragon", "dragonscaletail"),
+    ("sprites/wyvern", "dragonscaletail"),
+    ("tunes/bass", "scaletailspin"),
+    ("tunes/horn", "nag"),
+  ]
+
+  with_empty_disk(() => {
+    for (name, contents) in assets { write_file("saga/{name}", contents) }
+    packed = CommandResult {
+      stdout: "6 assets, 49 bytes end to end, 21 bytes packed, 179 bytes with the directory\n",
+    }
+
+    expect run_command("pack saga saga.cart") == packed
+
+    all_shares = """
+      sprites/dragon = sprites/wyvern: identical, 15 bytes
+      sprites/dragon[1..4] = maps/cave[0..3]: 3 bytes, 726167
+      sprites/dragon[6..15] = tunes/bass[0..9]: 9 bytes, 7363616c65746169...
+      tunes/bass[12..13] = tunes/horn[0..1]: 1 byte, 6e
+      """
+    expect run_command("shares saga.cart") == CommandResult { stdout: "{all_shares}\n" }
+
+    wyvern_shares = """
+      sprites/wyvern[0..15] = sprites/dragon[0..15]: 15 bytes, 647261676f6e7363...
+      sprites/wyvern[6..15] = tunes/bass[0..9]: 9 bytes, 7363616c65746169...
+      """
+    expect run_command("shares saga.cart sprites/wyvern --at-least 4")
+      == CommandResult { stdout: "{wyvern_shares}\n" }
+
+    expect run_command("extract saga.cart copy") == CommandResult {}
+    for (name, contents) in assets { expect read_file("copy/{name}") == contents }
+    expect names_in("copy") == names_in("saga")
+    for folder in names_in("saga") {
+      expect names_in("copy/{folder}") == names_in("saga/{folder}")
+    }
+
+    expect run_command("pack copy copy.cart") == packed
+    expect run_command("cat copy.cart maps") == refused("maps: the cartridge has no such asset")
+
+    write_file("cut.cart", "OCP1 and no more")
+    expect run_command("list cut.cart") == refused("cut.cart: the cartridge is truncated")
+
+    outcome = run_command("rom saga.cart out --banks 2")
+    expect outcome.exit_code == 2 and outcome.stdout == ""
+    expect outcome.stderr.contains("--banks needs --bank-size")
   })
 }
