@@ -7,8 +7,9 @@
 import cores
 import io
 import unix { FileInfo }
-import ./asset_name { TooDeep, is_left_out, is_scratch, is_too_deep, stays_inside }
+import ./asset_name { TooDeep, is_left_out, is_scratch, is_too_deep }
 import ./byte_strings { ByteStrings, TooLarge, max_total_size }
+import ./many_files { Unusual, split_path, with_subfolder }
 import ./sorting
 
 // The names are paths below the folder, in rising order.
@@ -68,7 +69,7 @@ type Listing { names: ByteStrings, order: List<u32> }
 fn list_quickly(top: io.Folder) -> ByteStrings {
   var listings = Map<Text, Listing>(), level: List<Text> = [""], count = 0, size = 0
   while not level.is_empty() {
-    if is_too_deep(level[0]) { fail top.error(level[0], :invalid) }
+    if is_too_deep(level[0]) { fail Unusual {} }
     found =
       cores.map(level, prefix => { with_subfolder(top, prefix.trim_suffix("/"), list_folder) })
 
@@ -97,13 +98,12 @@ fn list_quickly(top: io.Folder) -> ByteStrings {
 fn list_folder(folder: io.Folder) -> Listing {
   var names = ByteStrings(), is_first = true
   loop {
-    :ok(entries) = FileInfo.read_names(folder.handle, is_first) else fail folder.error("", :other)
+    :ok(entries) = FileInfo.read_names(folder.handle, is_first) else fail Unusual {}
     if entries.is_empty() { break }
     is_first = false
     for entry in entries {
       if is_left_out(entry.name) { continue }
-      if entry.kind is not :file | :folder { fail folder.error("", :not_file) }
-      if is_scratch(entry.name) { fail folder.error("", :invalid) }
+      if entry.kind is not :file | :folder or is_scratch(entry.name) { fail Unusual {} }
       slash = if entry.kind is :folder { "/" } else { "" }
       if entry.name.is_ascii() {
         names.push_joined(entry.name, slash)
@@ -156,23 +156,4 @@ fn read_batch(top: io.Folder, names: ByteStrings, first: Int, max_bytes: Int) ->
   }
 
   batch
-}
-
-// A bare name in an open folder takes the fewest system calls. The path "" is the top itself.
-pub fn with_subfolder<T: Owned, E>(
-  top: io.Folder,
-  path: Str,
-  work: fn(io.Folder) -> T fails E | io.Error,
-) -> T {
-  if path.is_empty() { work(top) } else { work(top.subfolder(path)) }
-}
-
-// Returns the path of the folder that a file is in, and its name there.
-pub fn split_path(path: Str) -> (Str, Str) {
-  claim not result.1.has('/')
-  claim path == result.0 + "/" + result.1 or (result.0 == "" and path == result.1)
-  claim if stays_inside(path) { stays_inside(result.0) and stays_inside(result.1) }
-
-  slash = path.find_last('/') else return (path[..0], path)
-  (path[..slash], path[slash + 1..])
 }

@@ -13,9 +13,9 @@ import io
 import system { Disk }
 import tasks
 import unix { FileControl }
-import ./asset_folder { split_path, with_subfolder }
 import ./asset_name { TooDeep, is_too_deep, max_depth, stays_inside }
 import ./cartridge { Cartridge }
+import ./many_files { Unusual, split_path, with_subfolder }
 import ./target_folder
 
 // With fewer files than this, threads would gain nothing.
@@ -93,9 +93,6 @@ inline fn name_of(packed: Cartridge, index: Int) -> Str {
 
 // The assets at `from..to` in the directory, which are all in one folder.
 data Job { from: Int, to: Int }
-
-// Anything that stops the parallel way.
-data Unusual {}
 
 fn extract_in_parallel(packed: Cartridge, to: Path) {
   workers = min(cores.count(), 255)
