@@ -7,28 +7,20 @@
 // keeps the disk busy.
 
 import cores
+import error
 import file_details
 import file_trees { TreeWriter }
 import io
 import system { Disk }
 import tasks
 import unix { FileControl }
-import ./asset_name { TooDeep, is_too_deep, max_depth, stays_inside }
+import ./asset_name { TooDeep, is_too_deep, max_depth, scratch_prefix, stays_inside }
 import ./cartridge { Cartridge }
 import ./many_files { Unusual, split_path, with_subfolder }
-import ./target_folder
+import ./target_folder { check_empty, tree_options }
 
 // With fewer files than this, threads would gain nothing.
 const min_parallel_files = 256
-
-// `rom` makes its folder by these rules too.
-pub const options = system.TreeOptions {
-  max_total_bytes: Size.largest(),
-  max_entries: Size.largest(),
-  max_name_bytes: Size.largest(),
-  max_depth,
-  mode: 0o666,
-}
 
 pub fn extract(packed: Cartridge, to: Path, min_parallel: Int = min_parallel_files) {
   // Every name that the tree writer is given, and every file that the cores create, is inside the
@@ -52,7 +44,7 @@ pub fn extract(packed: Cartridge, to: Path, min_parallel: Int = min_parallel_fil
     open_unfinished_tree,
     keep_syncing,
     io.Folder.open_to_edit,
-    target_folder.fill,
+    fill_empty,
   ]
 
   for index in 0..packed.directory.count {
@@ -63,7 +55,70 @@ pub fn extract(packed: Cartridge, to: Path, min_parallel: Int = min_parallel_fil
   }
 
   folder = target_folder.make_or_open(to, () => make_tree(packed, to, min_parallel)) else return
-  target_folder.fill(folder, to, inner => make_tree(packed, inner, min_parallel))
+  fill_empty(folder, to, inner => make_tree(packed, inner, min_parallel))
+}
+
+const scratch_name = "{scratch_prefix}extract"
+const tree_name = ".tree"
+
+// Has `make` create a tree in a scratch folder inside this empty one, and moves its contents up.
+// The scratch folder is the last to go, so it shows that the work is unfinished.
+fn fill_empty(folder: io.Folder, path: Path, make: fn(Path) fails error.Error) {
+  // No file is replaced, and nothing is removed but the scratch folder.
+  claim before io.Folder.remove_tree(place, name, _) {
+    identical(place, folder) and name == ".partial-tree-of-extract"
+  }
+
+  claim never uses files except [
+    files.read,
+    io.Folder.lock,
+    io.Folder.make_folders,
+    io.Folder.rename_new,
+    io.Folder.remove_tree,
+    io.Folder.sync,
+    io.sync_parent,
+    make,
+  ]
+
+  check_empty(folder, but_for: [scratch_name])
+  {
+    _lock = folder.lock(wait: 0s)
+
+    // A run that was killed meanwhile may have left some assets, which need its scratch folder.
+    check_empty(folder, but_for: [scratch_name])
+    make_in_scratch(folder, path, make)
+
+    tree = folder.subfolder("{scratch_name}/{tree_name}")
+    for name in tree.list_names() { tree.rename_new(name, name, durable: false, into: folder) }
+
+    folder.sync()
+    folder.remove_tree(scratch_name)
+    io.sync_parent(path)
+  } catch failure {
+    // The user knows the folder and the assets, but not the scratch names.
+    match failure {
+      io.Error(e) => fail io.error(path, e.reason)
+      error.Error(e) if e.subject == tree_name =>
+        fail error.with_subject(error.other("{e}"), path.display())
+      else => fail failure
+    }
+  }
+}
+
+// A failure leaves the folder as it was.
+fn make_in_scratch(folder: io.Folder, path: Path, make: fn(Path) fails error.Error) {
+  {
+    folder.remove_tree(scratch_name)
+    folder.make_folders(scratch_name)
+    make("{path}/{scratch_name}/{tree_name}")
+
+    // That may have taken a long time.
+    check_empty(folder, but_for: [scratch_name])
+  } catch failure {
+    // The first failure is the one to report. The next run removes what this one can't.
+    folder.remove_tree(scratch_name) catch _ {}
+    fail failure
+  }
 }
 
 fn make_tree(packed: Cartridge, to: Path, min_parallel: Int) {
@@ -74,7 +129,7 @@ fn make_tree(packed: Cartridge, to: Path, min_parallel: Int) {
 }
 
 fn extract_in_order(packed: Cartridge, to: Path) {
-  file_trees.save_tree_with(to, options, (edit tree) => {
+  file_trees.save_tree_with(to, tree_options, (edit tree) => {
     for index in 0..packed.directory.count { add_asset(edit tree, packed, index) }
   })
 }
@@ -97,7 +152,7 @@ data Job { from: Int, to: Int }
 fn extract_in_parallel(packed: Cartridge, to: Path) {
   workers = min(cores.count(), 255)
   (jobs, left_over) = plan(packed, Int(packed.directory.count).ceil_div(2 * workers))
-  file_trees.save_tree_with(to, options, (edit tree) => {
+  file_trees.save_tree_with(to, tree_options, (edit tree) => {
     top = open_unfinished_tree(to)
     for job in jobs { tree.add_folder(split_path(name_of(packed, job.from)).0) }
     for index in left_over { add_asset(edit tree, packed, index) }
@@ -170,7 +225,7 @@ spec fn folder_of(packed: Cartridge, index: Int) -> [u8] {
 // After some crashes it lies deeper, and then this fails.
 fn open_unfinished_tree(to: Path) -> io.Folder {
   file_details.with_parent(to, (parent, name) => {
-    stage = parent.subfolder("{asset_name.scratch_prefix}{name}")
+    stage = parent.subfolder("{scratch_prefix}{name}")
     [only] = stage.list().filter(entry => entry.stat.kind is :folder) else fail Unusual {}
     if not stage.list_names(only.name).is_empty() { fail Unusual {} }
     stage.subfolder(only.name)
@@ -202,7 +257,7 @@ fn write_files(packed: Cartridge, job: Job, top: io.Folder) {
 inline fn create_file(folder: io.Folder, name: Str, contents: [u8]) {
   claim before Disk.open(at, mode, _) { at == folder.handle.below(name) and mode is :create_new }
 
-  :ok(file) = Disk.open(folder.handle.below(name), :create_new, :mode(options.mode))
+  :ok(file) = Disk.open(folder.handle.below(name), :create_new, :mode(tree_options.mode))
     else fail Unusual {}
   :done = Disk.write_at(file, 0, contents) else fail Unusual {}
   :done = Disk.close(file) else fail Unusual {}

@@ -9,7 +9,6 @@ import ./banking { DoesNotFit, Layout, Place }
 import ./cartridge { Cartridge, Directory }
 import ./chip { Chip }
 import ./earlier_rom { EarlierRom, image_name, table_name }
-import ./extraction
 import ./first_rom
 import ./symbols { SameSymbol }
 import ./target_folder
@@ -210,7 +209,7 @@ spec fn is_locked_target(folder: io.Folder, path: Path) -> Bool {
 
 // The folder appears whole or not at all, and only if its name is free.
 fn Rom.save_new(self, folder: Path) {
-  file_trees.save_tree_with(folder, extraction.options, (edit tree) => {
+  file_trees.save_tree_with(folder, target_folder.tree_options, (edit tree) => {
     tree.add_file(image_name, add => @write_image(add))
     tree.add_file(table_name, add => @write_table(add))
   })

@@ -6,7 +6,17 @@ import cli
 import error
 import file_trees
 import io
-import ./asset_name { scratch_prefix }
+import system
+import ./asset_name { max_depth }
+
+// What the tree writer is told, by both commands.
+pub const tree_options = system.TreeOptions {
+  max_total_bytes: Size.largest(),
+  max_entries: Size.largest(),
+  max_name_bytes: Size.largest(),
+  max_depth,
+  mode: 0o666,
+}
 
 // Something's at that path, and it isn't a folder that the command may write to.
 pub data InUse {}
@@ -53,67 +63,4 @@ fn open(path: Path) -> io.Folder {
 // Fails if the folder has anything but the scratch names that the command itself uses there.
 pub fn check_empty(folder: io.Folder, but_for: [Text]) {
   if not folder.list_names().all(name => but_for.has(name)) { fail InUse {} }
-}
-
-const scratch_name = "{scratch_prefix}extract"
-const tree_name = ".tree"
-
-// Has `make` create a tree in a scratch folder inside this empty one, and moves its contents up.
-// The scratch folder is the last to go, so it shows that the work is unfinished.
-pub fn fill(folder: io.Folder, path: Path, make: fn(Path) fails error.Error) {
-  // No file is replaced, and nothing is removed but the scratch folder.
-  claim before io.Folder.remove_tree(place, name, _) {
-    identical(place, folder) and name == ".partial-tree-of-extract"
-  }
-
-  claim never uses files except [
-    files.read,
-    io.Folder.lock,
-    io.Folder.make_folders,
-    io.Folder.rename_new,
-    io.Folder.remove_tree,
-    io.Folder.sync,
-    io.sync_parent,
-    make,
-  ]
-
-  check_empty(folder, but_for: [scratch_name])
-  {
-    _lock = folder.lock(wait: 0s)
-
-    // A run that was killed meanwhile may have left some assets, which need its scratch folder.
-    check_empty(folder, but_for: [scratch_name])
-    make_in_scratch(folder, path, make)
-
-    tree = folder.subfolder("{scratch_name}/{tree_name}")
-    for name in tree.list_names() { tree.rename_new(name, name, durable: false, into: folder) }
-
-    folder.sync()
-    folder.remove_tree(scratch_name)
-    io.sync_parent(path)
-  } catch failure {
-    // The user knows the folder and the assets, but not the scratch names.
-    match failure {
-      io.Error(e) => fail io.error(path, e.reason)
-      error.Error(e) if e.subject == tree_name =>
-        fail error.with_subject(error.other("{e}"), path.display())
-      else => fail failure
-    }
-  }
-}
-
-// A failure leaves the folder as it was.
-fn make_in_scratch(folder: io.Folder, path: Path, make: fn(Path) fails error.Error) {
-  {
-    folder.remove_tree(scratch_name)
-    folder.make_folders(scratch_name)
-    make("{path}/{scratch_name}/{tree_name}")
-
-    // That may have taken a long time.
-    check_empty(folder, but_for: [scratch_name])
-  } catch failure {
-    // The first failure is the one to report. The next run removes what this one can't.
-    folder.remove_tree(scratch_name) catch _ {}
-    fail failure
-  }
 }
