@@ -6,17 +6,8 @@
 
 import file_details
 import io
-import ./asset_folder { Assets }
-import ./asset_name { scratch_prefix }
-
-pub const image_name = "rom.bin"
-pub const table_name = "assets.inc"
-
-// `pack` refuses names like these, so what a crash leaves can't end up in a cartridge.
-const new_image_name = "{scratch_prefix}new-rom.bin"
-pub const new_table_name = "{scratch_prefix}new-assets.inc"
-pub const old_image_name = "{scratch_prefix}old-rom.bin"
-pub const scratch_names: List<Text> = [new_image_name, new_table_name, old_image_name]
+import ./permissions
+import ./rom_files { image_name, new_image_name, new_table_name, stand_in_name, table_name }
 
 const table_prefix = "BANK_"
 
@@ -46,7 +37,7 @@ pub fn find(folder: io.Folder) -> EarlierRom? {
 
 // The name that the folder's rom.bin has now.
 fn current_image(folder: io.Folder) -> Str {
-  if folder.exists(image_name) { image_name } else { old_image_name }
+  if folder.exists(image_name) { image_name } else { stand_in_name }
 }
 
 fn has_file(folder: io.Folder, name: Str) -> Bool {
@@ -59,47 +50,12 @@ fn has_table(file: io.File) -> Bool {
   is_table(beginning[..size])
 }
 
-fn is_table(beginning: [u8]) -> Bool { beginning.is_empty() or beginning.starts_with(table_prefix) }
+pub fn is_table(beginning: [u8]) -> Bool {
+  beginning.is_empty() or beginning.starts_with(table_prefix)
+}
 
-spec fn is_table_text(contents: [u8]) -> Bool {
+pub spec fn is_table_text(contents: [u8]) -> Bool {
   contents.is_empty() or (contents.size >= 5 and contents[..5] == "BANK_")
-}
-
-// Whether two of the assets are an earlier ROM in a subfolder.
-pub spec fn is_among(assets: Assets) -> Bool {
-  any addresses in 0..assets.names.count() {
-    assets.names.at(addresses).strip_suffix("/assets.inc") is some(folder)
-      and addresses < assets.contents.count()
-      and is_table_text(assets.contents.at(addresses))
-      and any image in 0..assets.names.count() {
-        assets.names.at(image).strip_suffix("/rom.bin") == folder
-      }
-  }
-}
-
-// Returns the subfolder that holds an earlier ROM, or of several, the one whose table is first.
-pub fn find_among(assets: Assets) -> Text? {
-  claim (result is not none) == is_among(assets)
-
-  var with_image = Set<List<u8>>()
-  for i in 0..assets.names.count() {
-    invariant every seen: List<u8> {
-      with_image.has(seen)
-        == any image in 0..i { assets.names.at(image).strip_suffix("/rom.bin") == seen }
-    }
-
-    if assets.names.at(i).strip_suffix("/rom.bin") is some(folder) { with_image.add(folder) }
-  }
-
-  for i in 0..assets.names.count() {
-    if assets.names.at(i).strip_suffix("/assets.inc") is some(folder)
-        and with_image.has(folder)
-        and is_table(assets.contents.at(i)) {
-      return folder.utf8_lossy()
-    }
-  }
-
-  none
 }
 
 // Neither old file is touched until both of the new ones are safely on the disk.
@@ -189,40 +145,20 @@ fn EarlierRom.write_draft(
 ) {
   {
     @folder.stage_with(like, at: at, fill: write)
-    @restore_permissions(like, at)
+    permissions.restore(@folder, at, like)
   } catch failure {
     fail @folder.error(name, failure.reason)
   }
-}
-
-// Staging narrows the permissions that it couldn't copy, even if that was the disk's fault. So this
-// tries again, and fails if the disk does. What this user may not give is left as staging left it.
-fn EarlierRom.restore_permissions(self, like: Str, draft: Str) {
-  wanted = file_details.metadata_in(@folder, like) else return
-  given = file_details.metadata_in(@folder, draft) else return
-  if (given.mode, given.user, given.group) == (wanted.mode, wanted.user, wanted.group) { return }
-
-  // `copy_permissions` would take a disk error here for a refusal.
-  unless_refused(
-    () => file_details.set_metadata(@folder, draft, user: wanted.user, group: wanted.group)
-  )
-  unless_refused(() => {
-    _ = file_details.copy_permissions(@folder.open(like), @folder.open(draft))
-  })
-}
-
-fn unless_refused(change: fn() fails io.Error) {
-  change() catch io.Error { reason: :denied | :unsupported | :invalid, .. } {}
 }
 
 fn EarlierRom.install_drafts(self) {
   had_image = @folder.exists(image_name)
 
   // If these two were linked to one file, the rename would succeed and leave rom.bin where it is.
-  if had_image { @folder.remove(old_image_name) }
+  if had_image { @folder.remove(stand_in_name) }
 
   {
-    if had_image { @folder.rename(image_name, old_image_name) }
+    if had_image { @folder.rename(image_name, stand_in_name) }
     @folder.rename(new_table_name, table_name)
   } catch failure {
     // An image that an earlier run set aside may not belong to this table.
@@ -234,12 +170,12 @@ fn EarlierRom.install_drafts(self) {
   }
 
   @folder.rename(new_image_name, image_name)
-  @folder.remove(old_image_name)
+  @folder.remove(stand_in_name)
 }
 
 // A rename can fail after it has taken effect, so only the draft shows that the table is still old.
 fn EarlierRom.put_image_back(self) {
-  if @folder.exists(new_table_name) { @folder.rename_new(old_image_name, image_name) }
+  if @folder.exists(new_table_name) { @folder.rename_new(stand_in_name, image_name) }
 }
 
 fn EarlierRom.remove_drafts(self) {

@@ -140,7 +140,7 @@ test "whatever was left in the folder, no run of faults leaves a mix" (
   interruptions: List<Interruption>,
 ) {
   write_rom("BANK_old")
-  for i, name in [old_image_name, new_image_name, new_table_name] {
+  for i, name in [stand_in_name, new_image_name, new_table_name] {
     leave("out/{name}", leftovers[i])
   }
 

@@ -4,9 +4,8 @@
 // that ends early leaves either just scratch files, or what the next run takes for an earlier ROM.
 
 import io
-import ./earlier_rom {
-  image_name, is_scratch, new_table_name, old_image_name, scratch_names, table_name,
-}
+import ./earlier_rom { is_scratch }
+import ./rom_files { image_name, new_table_name, scratch_names, stand_in_name, table_name }
 import ./target_folder { check_empty }
 
 // The caller has to keep the folder locked.
@@ -37,7 +36,7 @@ pub fn fill(
       and into is none
       and is_scratch(from)
       and durable
-      and io.Folder.stage_with(at: old_image_name, durable: true) returned _
+      and io.Folder.stage_with(at: stand_in_name, durable: true) returned _
       and io.Folder.stage_with(at: new_table_name, durable: true) returned _
       and (to == "assets.inc"
         or (to == "rom.bin" and io.Folder.rename_new(to: "assets.inc") returned _))
@@ -48,7 +47,7 @@ pub fn fill(
   check_empty(folder, but_for: scratch_names)
   {
     remove_scratch(folder)
-    write_draft(folder, image_name, old_image_name, write_image)
+    write_draft(folder, image_name, stand_in_name, write_image)
     write_draft(folder, table_name, new_table_name, write_table)
 
     // A power cut mustn't leave assets.inc by itself, which the next run would refuse.
@@ -63,7 +62,7 @@ pub fn fill(
   }
 
   folder.rename_new(new_table_name, table_name)
-  folder.rename_new(old_image_name, image_name)
+  folder.rename_new(stand_in_name, image_name)
 }
 
 // A failure names the file that the user knows, and not its draft.

@@ -16,10 +16,10 @@ import ./cartridge { Damaged, Directory }
 import ./cartridge_file { CartridgeFile }
 import ./chip { Chip }
 import ./destination
-import ./earlier_rom
 import ./extraction
 import ./report
 import ./rom
+import ./rom_in_game
 import ./sharing { Threshold }
 import ./symbols
 import ./target_folder
@@ -59,7 +59,7 @@ fn pack(folder: Path, out: Path) {
   // None of their subfolders holds an earlier ROM.
   claim before builder.Image.save(image, _) {
     any asset_folder.read returned assets {
-      builder.is_cartridge_of(image.file(), assets) and not earlier_rom.is_among(assets)
+      builder.is_cartridge_of(image.file(), assets) and not rom_in_game.is_among(assets)
     }
   }
 
@@ -79,7 +79,7 @@ fn pack(folder: Path, out: Path) {
   image = builder.build(assets)
 
   // The builder's refusals are to be reported before this one.
-  if earlier_rom.find_among(assets) is some(subfolder) {
+  if rom_in_game.find_among(assets) is some(subfolder) {
     path = io.Folder.open_to_read(folder).name_of(subfolder)
     fail Refusal { message: "{path}: it holds a ROM, so move it out of the game" }
   }

@@ -8,8 +8,9 @@ import io
 import ./banking { DoesNotFit, Layout, Place }
 import ./cartridge { Cartridge, Directory }
 import ./chip { Chip }
-import ./earlier_rom { EarlierRom, image_name, table_name }
+import ./earlier_rom { EarlierRom }
 import ./first_rom
+import ./rom_files { image_name, table_name }
 import ./symbols { SameSymbol }
 import ./target_folder
 
