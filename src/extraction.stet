@@ -17,7 +17,7 @@ import unix { FileControl }
 import ./asset_name { TooDeep, is_too_deep, max_depth, scratch_prefix, stays_inside }
 import ./cartridge { Cartridge }
 import ./many_files { Unusual, split_path, with_subfolder }
-import ./target_folder { check_empty, tree_options }
+import ./target_folder { check_empty, clean_up_on_failure, tree_options }
 
 // With fewer files than this, threads would gain nothing.
 const min_parallel_files = 256
@@ -107,18 +107,17 @@ fn fill_empty(folder: io.Folder, path: Path, make: fn(Path) fails error.Error) {
 
 // A failure leaves the folder as it was.
 fn make_in_scratch(folder: io.Folder, path: Path, make: fn(Path) fails error.Error) {
-  {
-    folder.remove_tree(scratch_name)
-    folder.make_folders(scratch_name)
-    make("{path}/{scratch_name}/{tree_name}")
+  clean_up_on_failure(
+    () => {
+      folder.remove_tree(scratch_name)
+      folder.make_folders(scratch_name)
+      make("{path}/{scratch_name}/{tree_name}")
 
-    // That may have taken a long time.
-    check_empty(folder, but_for: [scratch_name])
-  } catch failure {
-    // The first failure is the one to report. The next run removes what this one can't.
-    folder.remove_tree(scratch_name) catch _ {}
-    fail failure
-  }
+      // That may have taken a long time.
+      check_empty(folder, but_for: [scratch_name])
+    },
+    clean_up: () => folder.remove_tree(scratch_name),
+  )
 }
 
 fn make_tree(packed: Cartridge, to: Path, min_parallel: Int) {

@@ -8,9 +8,9 @@ import io
 import ./banking { DoesNotFit, Layout, Place }
 import ./cartridge { Cartridge, Directory }
 import ./chip { Chip }
-import ./earlier_rom { EarlierRom }
-import ./first_rom
+import ./earlier_rom
 import ./rom_files { image_name, table_name }
+import ./rom_writer
 import ./symbols { SameSymbol }
 import ./target_folder
 
@@ -172,11 +172,11 @@ pub fn Rom.save(self, path: Path) {
 
   claim before TreeWriter.add_file(_, name, _, _) { name == "rom.bin" or name == "assets.inc" }
   claim before earlier_rom.find(folder) { is_locked_target(folder, path) }
-  claim before first_rom.fill(folder, _, _) { is_locked_target(folder, path) }
+  claim before rom_writer.fill(folder, _, _) { is_locked_target(folder, path) }
   claim if succeeds {
     file_trees.save_tree_with returned _
-      or EarlierRom.replace returned _
-      or first_rom.fill returned _
+      or rom_writer.replace returned _
+      or rom_writer.fill returned _
   }
 
   claim never uses files except [
@@ -185,17 +185,17 @@ pub fn Rom.save(self, path: Path) {
     TreeWriter.add_file,
     io.Folder.open_to_edit,
     io.Folder.lock,
-    EarlierRom.replace,
-    first_rom.fill,
+    rom_writer.replace,
+    rom_writer.fill,
     io.sync_parent,
   ]
 
   folder = target_folder.make_or_open(path, () => @save_new(path)) else return
   _lock = folder.lock()
   if earlier_rom.find(folder) is some(earlier) {
-    earlier.replace(add => @write_image(add), add => @write_table(add))
+    rom_writer.replace(earlier, add => @write_image(add), add => @write_table(add))
   } else {
-    first_rom.fill(folder, add => @write_image(add), add => @write_table(add))
+    rom_writer.fill(folder, add => @write_image(add), add => @write_table(add))
   }
 
   // The run that made the folder may have failed before its name was safely on the disk.

@@ -64,3 +64,12 @@ fn open(path: Path) -> io.Folder {
 pub fn check_empty(folder: io.Folder, but_for: [Text]) {
   if not folder.list_names().all(name => but_for.has(name)) { fail InUse {} }
 }
+
+// If the work fails, `clean_up` gets one try at removing the scratch files.
+pub inline fn clean_up_on_failure<E>(work: fn() fails E, clean_up: fn() fails io.Error) {
+  work() catch failure {
+    // The first failure is the one to report. The next run removes what this one can't.
+    clean_up() catch _ {}
+    fail failure
+  }
+}
