@@ -3,11 +3,12 @@
 import io
 import ./cartridge
 
-pub data NotACartridge {}
+pub data NotACartridge { path: Text }
 
 // Fails if a save would replace a plain file that isn't empty and doesn't begin as a cartridge
-// does, or one whose beginning can't be read. A link is followed.
-pub fn check(path: Path) {
+// does, or one whose beginning can't be read. A link is followed. A refusal has the path as it
+// was `typed`, which a Path doesn't keep.
+pub fn check(path: Path, typed: Str) {
   claim never uses files except [files.read]
 
   // Only a stream, or a path where the system finds no plain file, passes whatever it holds.
@@ -34,7 +35,7 @@ pub fn check(path: Path) {
   // The stat's size isn't asked, since some of the system's files report none and still have bytes.
   var beginning = [u8(0); cartridge.magic.size]
   size = io.open(path).read_at(0, edit beginning)
-  if size > 0 and beginning[..size] != cartridge.magic.bytes { fail NotACartridge {} }
+  if size > 0 and beginning[..size] != cartridge.magic.bytes { fail NotACartridge { path: typed } }
 }
 
 spec fn is_expendable(contents: [u8]) -> Bool {

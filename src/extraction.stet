@@ -17,12 +17,12 @@ import unix { FileControl }
 import ./asset_name { TooDeep, is_too_deep, max_depth, scratch_prefix, stays_inside }
 import ./cartridge { Cartridge }
 import ./many_files { Unusual, split_path, with_subfolder }
-import ./target_folder { check_empty, clean_up_on_failure, tree_options }
+import ./target_folder { Target, clean_up_on_failure, tree_options }
 
 // With fewer files than this, threads would gain nothing.
 const min_parallel_files = 256
 
-pub fn extract(packed: Cartridge, to: Path, min_parallel: Int = min_parallel_files) {
+pub fn extract(packed: Cartridge, target: Target, min_parallel: Int = min_parallel_files) {
   // Every name that the tree writer is given, and every file that the cores create, is inside the
   // tree. The cores only create files that aren't there.
   claim before TreeWriter.add_file(_, name, _, _) { stays_inside(name) }
@@ -54,8 +54,8 @@ pub fn extract(packed: Cartridge, to: Path, min_parallel: Int = min_parallel_fil
     }
   }
 
-  folder = target_folder.make_or_open(to, () => make_tree(packed, to, min_parallel)) else return
-  fill_empty(folder, to, inner => make_tree(packed, inner, min_parallel))
+  folder = target.make_or_open(() => make_tree(packed, target.path, min_parallel)) else return
+  fill_empty(target, folder, inner => make_tree(packed, inner, min_parallel))
 }
 
 const scratch_name = "{scratch_prefix}extract"
@@ -63,7 +63,7 @@ const tree_name = ".tree"
 
 // Has `make` create a tree in a scratch folder inside this empty one, and moves its contents up.
 // The scratch folder is the last to go, so it shows that the work is unfinished.
-fn fill_empty(folder: io.Folder, path: Path, make: fn(Path) fails error.Error) {
+fn fill_empty(target: Target, folder: io.Folder, make: fn(Path) fails error.Error) {
   // No file is replaced, and nothing is removed but the scratch folder.
   claim before io.Folder.remove_tree(place, name, _) {
     identical(place, folder) and name == ".partial-tree-of-extract"
@@ -80,41 +80,41 @@ fn fill_empty(folder: io.Folder, path: Path, make: fn(Path) fails error.Error) {
     make,
   ]
 
-  check_empty(folder, but_for: [scratch_name])
+  target.check_empty(folder, but_for: [scratch_name])
   {
     _lock = folder.lock(wait: 0s)
 
     // A run that was killed meanwhile may have left some assets, which need its scratch folder.
-    check_empty(folder, but_for: [scratch_name])
-    make_in_scratch(folder, path, make)
+    target.check_empty(folder, but_for: [scratch_name])
+    make_in_scratch(target, folder, make)
 
     tree = folder.subfolder("{scratch_name}/{tree_name}")
     for name in tree.list_names() { tree.rename_new(name, name, durable: false, into: folder) }
 
     folder.sync()
     folder.remove_tree(scratch_name)
-    io.sync_parent(path)
+    io.sync_parent(target.path)
   } catch failure {
     // The user knows the folder and the assets, but not the scratch names.
     match failure {
-      io.Error(e) => fail io.error(path, e.reason)
+      io.Error(e) => fail io.error(target.path, e.reason)
       error.Error(e) if e.subject == tree_name =>
-        fail error.with_subject(error.other("{e}"), path.display())
+        fail error.with_subject(error.other("{e}"), target.path.display())
       else => fail failure
     }
   }
 }
 
 // A failure leaves the folder as it was.
-fn make_in_scratch(folder: io.Folder, path: Path, make: fn(Path) fails error.Error) {
+fn make_in_scratch(target: Target, folder: io.Folder, make: fn(Path) fails error.Error) {
   clean_up_on_failure(
     () => {
       folder.remove_tree(scratch_name)
       folder.make_folders(scratch_name)
-      make("{path}/{scratch_name}/{tree_name}")
+      make("{target.path}/{scratch_name}/{tree_name}")
 
       // That may have taken a long time.
-      check_empty(folder, but_for: [scratch_name])
+      target.check_empty(folder, but_for: [scratch_name])
     },
     clean_up: () => folder.remove_tree(scratch_name),
   )

@@ -12,7 +12,12 @@ fn parallel_main() -> u8 {
   {
     image = io.read("{from}")
     packed = cartridge.decode(image)
-    if args.size > 2 { extract_in_parallel(packed, "{to}") } else { extract(packed, "{to}", 0) }
+    target = Target { path: "{to}", typed: "the folder" }
+    if args.size > 2 {
+      extract_in_parallel(packed, target.path)
+    } else {
+      extract(packed, target, 0)
+    }
   } catch _ {
     return 1
   }

@@ -22,7 +22,7 @@ import ./rom
 import ./rom_in_game
 import ./sharing { Threshold }
 import ./symbols
-import ./target_folder
+import ./target_folder { Target }
 
 // Packs sprites, tunes and maps into a cartridge, overlapping them wherever their bytes agree.
 data Options { command: Command }
@@ -48,7 +48,7 @@ type Refusal { message: Text }
 
 const too_large = "the assets and their cartridge each have to be under 4 GiB"
 
-fn pack(folder: Path, out: Path) {
+fn pack(folder: Path, out: Path, out_as_typed: Str) {
   // What's saved is a cartridge of the assets that were read.
   claim before builder.Image.save(image, to) {
     to == out and any asset_folder.read(from) returned assets {
@@ -64,7 +64,7 @@ fn pack(folder: Path, out: Path) {
   }
 
   // It's only saved over what may be replaced.
-  claim before builder.Image.save(_, to) { last destination.check(to) returned _ }
+  claim before builder.Image.save(_, to) { last destination.check(to, _) returned _ }
 
   claim if succeeds { builder.Image.save returned _ }
   claim never uses files except [files.read, builder.Image.save]
@@ -85,7 +85,7 @@ fn pack(folder: Path, out: Path) {
   }
 
   // This comes last, since a file could appear there while a large game is being packed.
-  destination.check(out)
+  destination.check(out, out_as_typed)
   image.save(out)
 
   // The summary mustn't become part of the cartridge.
@@ -116,9 +116,9 @@ fn list(path: Path) {
   Console.print(report.summary(directory))
 }
 
-fn extract(path: Path, folder: Path) {
+fn extract(path: Path, target: Target) {
   image = cartridge_file.read_whole(path)
-  extraction.extract(cartridge.decode(image), folder)
+  extraction.extract(cartridge.decode(image), target)
 }
 
 fn find_asset(directory: Directory, name: Str) -> Int {
@@ -160,10 +160,10 @@ fn all_shares(path: Path, at_least: Threshold) {
   )
 }
 
-fn make_rom(path: Path, folder: Path, chip: Chip) {
+fn make_rom(path: Path, target: Target, chip: Chip) {
   // What's saved is a ROM of the cartridge that was read, and nothing else is written.
   claim before rom.Rom.save(built, to) {
-    to == folder and any cartridge.decode returned packed { built.is_of(packed, chip) }
+    to.path == target.path and any cartridge.decode returned packed { built.is_of(packed, chip) }
   }
 
   claim before Console.print(_) { rom.Rom.save returned _ }
@@ -172,7 +172,7 @@ fn make_rom(path: Path, folder: Path, chip: Chip) {
 
   image = cartridge_file.read_whole(path)
   built = rom.build(cartridge.decode(image), chip)
-  built.save(folder)
+  built.save(target)
   Console.print(report.rom_summary(built))
 }
 
@@ -197,15 +197,15 @@ fn run(command: Command) {
   claim before rom.Rom.save(_, _) { is_checked() }
 
   match command {
-    :pack(folder, out) => pack(folder.path(), out.path())
+    :pack(folder, out) => pack(folder.path(), out.path(), out.text())
     :list(file) => list(file.path())
-    :extract(file, folder) => extract(file.path(), target_folder.path_of(folder))
+    :extract(file, folder) => extract(file.path(), Target(folder))
     :cat(file, name) => cat(file.path(), name)
     :shares(file, options) => match options.asset {
       some(name) => shares_of(file.path(), name, options.at_least)
       none => all_shares(file.path(), options.at_least)
     }
-    :rom(file, folder, chip) => make_rom(file.path(), target_folder.path_of(folder), chip)
+    :rom(file, folder, chip) => make_rom(file.path(), Target(folder), chip)
   }
 }
 
@@ -218,13 +218,6 @@ fn Command.cartridge(self) -> cli.File {
   match self {
     :pack(_, file) | :list(file) | :extract(file, _) | :cat(file, _) | :shares(file, _) => file
     :rom(file, _, _) => file
-  }
-}
-
-fn Command.folder(self) -> cli.File {
-  match self {
-    :pack(folder, _) | :extract(_, folder) | :rom(_, folder, _) => folder
-    :list(_) | :cat(_, _) | :shares(_, _) => panic("this command has no folder")
   }
 }
 
@@ -244,9 +237,9 @@ fn main() -> u8 {
         name = printf.replace_control_chars(bad.name)
         "{name}: a name has to be UTF-8, with no control characters"
       }
-      destination.NotACartridge(_) =>
-        "{options.command.cartridge().text()}: it isn't a cartridge, so it won't be replaced"
-      target_folder.InUse(_) => "{options.command.folder().text()}: it already exists"
+      destination.NotACartridge(file) =>
+        "{file.path}: it isn't a cartridge, so it won't be replaced"
+      target_folder.InUse(target) => "{target.path}: it already exists"
       byte_strings.TooLarge(_) | cartridge.TooLarge(_) => too_large
       banking.DoesNotFit(asset) =>
         "{asset.name}: its {asset.size.with_commas()} bytes don't fit in a bank"

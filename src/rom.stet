@@ -12,7 +12,7 @@ import ./earlier_rom
 import ./rom_files { image_name, table_name }
 import ./rom_writer
 import ./symbols { SameSymbol }
-import ./target_folder
+import ./target_folder { Target }
 
 const max_size = 0xffff_ffff
 const padding: u8 = 0xff
@@ -165,14 +165,14 @@ fn Rom.write_table<E>(self, add: fn([u8]) fails E) {
 }
 
 // The folder has to be new or empty, or hold an earlier ROM.
-pub fn Rom.save(self, path: Path) {
+pub fn Rom.save(self, target: Target) {
   claim before file_trees.save_tree_with(to, options, _) {
-    to == path and not options.replace_target and not options.allow_empty_target
+    to == target.path and not options.replace_target and not options.allow_empty_target
   }
 
   claim before TreeWriter.add_file(_, name, _, _) { name == "rom.bin" or name == "assets.inc" }
-  claim before earlier_rom.find(folder) { is_locked_target(folder, path) }
-  claim before rom_writer.fill(folder, _, _) { is_locked_target(folder, path) }
+  claim before earlier_rom.find(folder) { is_locked_target(folder, target) }
+  claim before rom_writer.fill(_, folder, _, _) { is_locked_target(folder, target) }
   claim if succeeds {
     file_trees.save_tree_with returned _
       or rom_writer.replace returned _
@@ -190,21 +190,21 @@ pub fn Rom.save(self, path: Path) {
     io.sync_parent,
   ]
 
-  folder = target_folder.make_or_open(path, () => @save_new(path)) else return
+  folder = target.make_or_open(() => @save_new(target.path)) else return
   _lock = folder.lock()
   if earlier_rom.find(folder) is some(earlier) {
     rom_writer.replace(earlier, add => @write_image(add), add => @write_table(add))
   } else {
-    rom_writer.fill(folder, add => @write_image(add), add => @write_table(add))
+    rom_writer.fill(target, folder, add => @write_image(add), add => @write_table(add))
   }
 
   // The run that made the folder may have failed before its name was safely on the disk.
-  io.sync_parent(path)
+  io.sync_parent(target.path)
 }
 
-spec fn is_locked_target(folder: io.Folder, path: Path) -> Bool {
-  (any target_folder.make_or_open(named, _) returned some(opened) {
-    named == path and identical(opened, folder)
+spec fn is_locked_target(folder: io.Folder, target: Target) -> Bool {
+  (any Target.make_or_open(named, _) returned some(opened) {
+    named.path == target.path and identical(opened, folder)
   }) and any io.Folder.lock(locked, _, _) returned _ { identical(locked, folder) }
 }
 

@@ -14,11 +14,12 @@ import ./permissions
 import ./rom_files {
   image_name, new_image_name, new_table_name, scratch_names, stand_in_name, table_name,
 }
-import ./target_folder { check_empty, clean_up_on_failure }
+import ./target_folder { Target, clean_up_on_failure }
 
-// Puts a ROM into the folder, or refuses it if it isn't empty. There's no rom.bin to set aside, so
-// the new one's draft is the stand-in.
+// Puts a ROM into the target's folder, or refuses it if it isn't empty. There's no rom.bin to set
+// aside, so the new one's draft is the stand-in.
 pub fn fill(
+  target: Target,
   folder: io.Folder,
   write_image: fn(fn([u8]) fails io.Error) fails io.Error,
   write_table: fn(fn([u8]) fails io.Error) fails io.Error,
@@ -58,7 +59,7 @@ pub fn fill(
 
   claim if succeeds { io.Folder.rename_new(to: "rom.bin") returned _ }
 
-  check_empty(folder, but_for: scratch_names)
+  target.check_empty(folder, but_for: scratch_names)
   clean_up_on_failure(
     () => {
       remove_all(folder, scratch_names)
@@ -69,7 +70,7 @@ pub fn fill(
       folder.sync()
 
       // The writing may have taken a long time.
-      check_empty(folder, but_for: scratch_names)
+      target.check_empty(folder, but_for: scratch_names)
     },
     clean_up: () => remove_all(folder, scratch_names),
   )

@@ -19,31 +19,35 @@ pub const tree_options = system.TreeOptions {
 }
 
 // Something's at that path, and it isn't a folder that the command may write to.
-pub data InUse {}
+pub data InUse { path: Text }
 
-// The library refuses `out/.`. It takes `out/` to mean `out`, and doesn't follow a link there.
-pub fn path_of(typed: cli.File) -> Path {
-  if typed.text().ends_with("/.") { "{typed.setting()}/" } else { typed.path() }
+// A refusal has the path as it was typed, which a Path doesn't keep.
+pub data Target { path: Path, typed: Text }
+
+pub fn Target.new(operand: cli.File) -> Target {
+  // The library refuses `out/.`. It takes `out/` to mean `out`, and doesn't follow a link there.
+  path: Path = if operand.text().ends_with("/.") { "{operand.setting()}/" } else { operand.path() }
+  Target { path, typed: operand.text() }
 }
 
 // Has `make` create the folder with the tree writer, and returns none. If there's a folder at that
 // path already, it returns that instead. A link is refused.
-pub fn make_or_open(path: Path, make: fn() fails error.Error) -> io.Folder? {
-  claim before open(opened) { opened == path }
+pub fn Target.make_or_open(self, make: fn() fails error.Error) -> io.Folder? {
+  claim before open(opened) { opened == @path }
   claim never uses files except [open, make]
 
   // A path such as `.` or `..` can only name a folder that's there, and the tree writer refuses it.
-  if path.name() is none { return open(path) }
+  if @path.name() is none { return open(@path) }
 
   // The tree writer goes first, since another run could make the folder just after a look at it.
   make() catch refusal {
     // The last two may only be about its scratch folder, which an existing folder doesn't need.
     if refusal.code is not "exists" | "denied" | "busy" { fail refusal }
-    return open(path) catch failure {
+    return open(@path) catch failure {
       if failure.reason is not :missing | :not_folder | :denied { fail failure }
 
       // If nothing's there, it was two names in the tree that clashed.
-      if refusal.code == "exists" and failure.reason is not :missing { fail InUse {} }
+      if refusal.code == "exists" and failure.reason is not :missing { fail InUse { path: @typed } }
       fail refusal
     }
   }
@@ -60,9 +64,9 @@ fn open(path: Path) -> io.Folder {
   io.Folder.open_to_edit(path)
 }
 
-// Fails if the folder has anything but the scratch names that the command itself uses there.
-pub fn check_empty(folder: io.Folder, but_for: [Text]) {
-  if not folder.list_names().all(name => but_for.has(name)) { fail InUse {} }
+// Fails if the opened folder has anything but the scratch names that the command itself uses there.
+pub fn Target.check_empty(self, folder: io.Folder, but_for: [Text]) {
+  if not folder.list_names().all(name => but_for.has(name)) { fail InUse { path: @typed } }
 }
 
 // If the work fails, `clean_up` gets one try at removing the scratch files.
