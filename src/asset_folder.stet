@@ -7,8 +7,9 @@
 import cores
 import io
 import unix { FileInfo }
-import ./asset_name { TooDeep, is_left_out, is_scratch, is_too_deep }
-import ./byte_strings { ByteStrings, TooLarge, max_total_size }
+import ./asset_name { TooDeep, is_left_out, is_scratch, is_too_deep, scratch_prefix }
+import ./byte_strings { ByteStrings, max_total_size }
+import ./cartridge { TooLarge }
 import ./many_files { Unusual, split_path, with_subfolder }
 import ./sorting
 
@@ -18,8 +19,18 @@ pub data Assets { names: ByteStrings, contents: ByteStrings }
 // A link or a special file. To pass over one would make a cartridge that lacks an asset.
 pub data NotPlain { path: Text }
 
+pub NotPlain is Shown {
+  fn text(self) -> Text { "{@path}: it isn't a plain file or a folder" }
+}
+
 // Something that an unfinished extract has left, or that's named so. It couldn't be extracted.
 pub data InScratch { name: Text }
+
+pub InScratch is Shown {
+  fn text(self) -> Text {
+    "{@name}: names that begin with {scratch_prefix} are for unfinished extracts"
+  }
+}
 
 // How many bytes may be read, in one batch and in all.
 type Limits { batch: Int, total: Int }

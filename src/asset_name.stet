@@ -100,6 +100,10 @@ pub const max_depth = 128
 // The path is given as far as its first part that's too deep.
 pub data TooDeep { path: Text }
 
+pub TooDeep is Shown {
+  fn text(self) -> Text { "{@path}: a path can have at most {max_depth} parts" }
+}
+
 pub fn is_too_deep(path: [u8]) -> Bool { path.count(byte => byte == '/') >= max_depth }
 
 // The library's tree writer names its scratch folder so, and won't write such a file or folder.

@@ -39,6 +39,12 @@ pub spec fn original(packed: Cartridge, asset: Int) -> [u8] {
 // The asset is larger than a bank.
 pub data DoesNotFit { name: Text, size: Int }
 
+pub DoesNotFit is Shown {
+  fn text(self) -> Text {
+    "{@name}: its {@size.with_commas()} bytes don't fit in a bank"
+  }
+}
+
 pub fn lay_out(packed: Cartridge, bank_size: u32) -> Layout fails DoesNotFit {
   claim fails == any i in 0..packed.directory.count { packed.directory.size_of(i) > bank_size }
   claim if succeeds {

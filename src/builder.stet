@@ -5,6 +5,7 @@ part proofs/builder
 import crc
 import io
 import parallel
+import printf
 import ./asset_folder { Assets }
 import ./asset_name
 import ./byte_strings { ByteStrings }
@@ -13,6 +14,12 @@ import ./packed_data { PackedData }
 import ./packer
 
 pub data BadName { name: Text }
+
+pub BadName is Shown {
+  fn text(self) -> Text {
+    "{printf.replace_control_chars(@name)}: a name has to be UTF-8, with no control characters"
+  }
+}
 
 // A cartridge that borrows its data from the assets. Its checksum is made as it's written.
 pub type Image { head: List<u8>, data: PackedData }

@@ -1,5 +1,7 @@
 // Many short strings of bytes in one buffer, which spares an allocation and a pointer for each.
 
+import ./cartridge { TooLarge }
+
 // Offsets have 32 bits, and the index of overlaps needs a number for each byte and one more.
 pub const max_total_size = 0xffff_fffe
 
@@ -11,9 +13,6 @@ pub type ByteStrings {
   claim every j in 0..@ends.size {
     @ends[j] <= @bytes.size and every i in 0..j { @ends[i] <= @ends[j] }
   }
-
-// The strings would have more than `max_total_size` bytes.
-pub data TooLarge {}
 
 pub fn ByteStrings.new() -> ByteStrings { ByteStrings {} }
 

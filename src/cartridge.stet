@@ -97,8 +97,12 @@ Damaged is Shown {
   }
 }
 
-// The cartridge would be larger than `max_size`.
+// The cartridge, or the assets that it's made from, would be too large for offsets of 32 bits.
 pub data TooLarge {}
+
+pub TooLarge is Shown {
+  fn text(self) -> Text { "the assets and their cartridge each have to be under 4 GiB" }
+}
 
 // Returns a cartridge's *head*, which is all that comes before the data. It writes the entries as
 // they are. `decode_head` accepts them if they lie in the data, and their names are valid and

@@ -1,9 +1,28 @@
 // Decides whether a cartridge may be saved at a path, so that a slip can't cost the user a file.
 
+import file_details
 import io
 import ./cartridge
 
 pub data NotACartridge { path: Text }
+
+pub NotACartridge is Shown {
+  fn text(self) -> Text { "{@path}: it isn't a cartridge, so it won't be replaced" }
+}
+
+pub data InsideGame { path: Text }
+
+pub InsideGame is Shown {
+  fn text(self) -> Text {
+    "{@path}: the cartridge can't be inside the folder that's being packed"
+  }
+}
+
+// Fails if a save would write inside the folder that's being packed.
+pub fn check_outside(path: Path, game: Path) {
+  // A save follows a link even if it leads to nothing yet, which `is_within` doesn't.
+  if io.is_within(file_details.resolve_link(path), game) { fail InsideGame { path: "{path}" } }
+}
 
 // Fails if a save would replace a plain file that isn't empty and doesn't begin as a cartridge
 // does, or one whose beginning can't be read. A link is followed. A refusal has the path as it

@@ -3,15 +3,10 @@
 import cli
 import cores
 import error
-import file_details
 import io
-import printf
 import system { Stdout }
 import ./asset_folder
-import ./asset_name
-import ./banking
 import ./builder
-import ./byte_strings
 import ./cartridge { Damaged, Directory }
 import ./cartridge_file { CartridgeFile }
 import ./chip { Chip }
@@ -21,7 +16,6 @@ import ./report
 import ./rom
 import ./rom_in_game
 import ./sharing { Threshold }
-import ./symbols
 import ./target_folder { Target }
 
 // Packs sprites, tunes and maps into a cartridge, overlapping them wherever their bytes agree.
@@ -42,11 +36,6 @@ data Shares {
 
 Options is cli.Cli { command as "COMMAND" }
 Shares is cli.Cli { asset as "ASSET", at_least as "--at-least N" }
-
-// A failure that's ready to be shown to the user.
-type Refusal { message: Text }
-
-const too_large = "the assets and their cartridge each have to be under 4 GiB"
 
 fn pack(folder: Path, out: Path, out_as_typed: Str) {
   // What's saved is a cartridge of the assets that were read.
@@ -69,19 +58,14 @@ fn pack(folder: Path, out: Path, out_as_typed: Str) {
   claim if succeeds { builder.Image.save returned _ }
   claim never uses files except [files.read, builder.Image.save]
 
-  // A save follows a link even if it leads to nothing yet, which `is_within` doesn't.
-  if io.is_within(file_details.resolve_link(out), folder) {
-    fail Refusal { message: "{out}: the cartridge can't be inside the folder that's being packed" }
-  }
-
+  destination.check_outside(out, folder)
   is_to_stdout = io.is_same_file(out, "/dev/stdout")
   assets = asset_folder.read(folder)
   image = builder.build(assets)
 
   // The builder's refusals are to be reported before this one.
   if rom_in_game.find_among(assets) is some(subfolder) {
-    path = io.Folder.open_to_read(folder).name_of(subfolder)
-    fail Refusal { message: "{path}: it holds a ROM, so move it out of the game" }
+    fail rom_in_game.HoldsRom { path: io.Folder.open_to_read(folder).name_of(subfolder) }
   }
 
   // This comes last, since a file could appear there while a large game is being packed.
@@ -121,12 +105,18 @@ fn extract(path: Path, target: Target) {
   extraction.extract(cartridge.decode(image), target)
 }
 
+data NoSuchAsset { name: Text }
+
+NoSuchAsset is Shown {
+  fn text(self) -> Text { "{@name}: the cartridge has no such asset" }
+}
+
 fn find_asset(directory: Directory, name: Str) -> Int {
   for index in 0..directory.count {
     if directory.entry(index).name == name.bytes { return index }
   }
 
-  fail Refusal { message: "{name}: the cartridge has no such asset" }
+  fail NoSuchAsset { name }
 }
 
 fn cat(path: Path, name: Str) {
@@ -226,29 +216,13 @@ fn main() -> u8 {
 
   // `with_stdout` fails if any output was lost, however it was printed.
   io.with_stdout(_ => run(options.command)) catch e {
+    // A refusal is a type that `is Shown`, and has its path and its words with it. But the decoder
+    // only sees bytes, and the library's failures aren't worded as this tool's are.
     message = match e {
-      Refusal(refusal) => refusal.message
-      asset_folder.NotPlain(odd) => "{odd.path}: it isn't a plain file or a folder"
-      asset_folder.InScratch(odd) =>
-        "{odd.name}: names that begin with {asset_name.scratch_prefix} are for unfinished extracts"
-      asset_name.TooDeep(deep) =>
-        "{deep.path}: a path can have at most {asset_name.max_depth} parts"
-      builder.BadName(bad) => {
-        name = printf.replace_control_chars(bad.name)
-        "{name}: a name has to be UTF-8, with no control characters"
-      }
-      destination.NotACartridge(file) =>
-        "{file.path}: it isn't a cartridge, so it won't be replaced"
-      target_folder.InUse(target) => "{target.path}: it already exists"
-      byte_strings.TooLarge(_) | cartridge.TooLarge(_) => too_large
-      banking.DoesNotFit(asset) =>
-        "{asset.name}: its {asset.size.with_commas()} bytes don't fit in a bank"
-      symbols.SameSymbol(names) => "{names.first} and {names.second} have the same symbol"
-      rom.TooFewBanks(banks) => "the assets need {banks.needed.with_commas()} banks"
-      rom.TooLarge(_) => "the ROM has to be under 4 GiB"
       Damaged(damage) => "{options.command.cartridge().path()}: {damage}"
       io.Error(failure) => failure.unquoted()
       error.Error(failure) => "{failure.subject}: {failure}"
+      else => "{e}"
     }
 
     return io.report(1, "cartpack: {system.unquoted_line(message)}")

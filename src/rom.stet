@@ -66,8 +66,16 @@ pub spec fn Rom.is_of(self, packed: Cartridge, chip: Chip) -> Bool {
 
 pub data TooFewBanks { needed: Int }
 
+pub TooFewBanks is Shown {
+  fn text(self) -> Text { "the assets need {@needed.with_commas()} banks" }
+}
+
 // The ROM would be larger than `max_size`.
 pub data TooLarge {}
+
+pub TooLarge is Shown {
+  fn text(self) -> Text { "the ROM has to be under 4 GiB" }
+}
 
 pub fn build(packed: Cartridge, chip: Chip) -> Rom
     fails DoesNotFit | SameSymbol | TooFewBanks | TooLarge {

@@ -4,6 +4,13 @@
 import ./asset_folder { Assets }
 import ./earlier_rom { is_table, is_table_text }
 
+// The path is the subfolder's.
+pub data HoldsRom { path: Text }
+
+pub HoldsRom is Shown {
+  fn text(self) -> Text { "{@path}: it holds a ROM, so move it out of the game" }
+}
+
 // Whether two of the assets are an earlier ROM in a subfolder.
 pub spec fn is_among(assets: Assets) -> Bool {
   any addresses in 0..assets.names.count() {

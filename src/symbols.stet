@@ -47,6 +47,10 @@ pub fn symbol_of(name: [u8]) -> List<u8> {
 // Two assets' names, in the directory's order.
 pub data SameSymbol { first: Text, second: Text }
 
+pub SameSymbol is Shown {
+  fn text(self) -> Text { "{@first} and {@second} have the same symbol" }
+}
+
 // Fails at the first asset whose symbol is taken.
 pub fn check_distinct(directory: Directory) fails SameSymbol {
   claim succeeds == are_distinct(directory)

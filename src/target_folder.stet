@@ -21,6 +21,10 @@ pub const tree_options = system.TreeOptions {
 // Something's at that path, and it isn't a folder that the command may write to.
 pub data InUse { path: Text }
 
+pub InUse is Shown {
+  fn text(self) -> Text { "{@path}: it already exists" }
+}
+
 // A refusal has the path as it was typed, which a Path doesn't keep.
 pub data Target { path: Path, typed: Text }
 
