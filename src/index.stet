@@ -9,6 +9,8 @@
 
 part proofs/index
 
+import ./hosts { Inside, are_true_hosts }
+
 pub type NodeId = u32
 
 // The node of no bytes, where every chain of links ends.
@@ -168,23 +170,6 @@ pub fn Index.length(self, id: NodeId) -> Int {
 
 // Returns the range of the strings that begin with the node's bytes.
 pub fn Index.strings_from(self, id: NodeId) -> (Int, Int) { (@nodes[id].first, @nodes[id].end) }
-
-// A place in a longer string.
-pub data Inside { host: u32, offset: u32 }
-
-// The guest is really there.
-pub spec fn Inside.has(self, guest: Int, strings: [List<u8>]) -> Bool {
-  0 <= guest < strings.size
-    and @host < strings.size
-    and strings[guest].size < strings[@host].size
-    and appears_at(strings[@host], strings[guest], @offset)
-}
-
-pub spec fn are_true_hosts(hosts: [Inside?], strings: [List<u8>]) -> Bool {
-  hosts.size == strings.size and every guest, host in hosts {
-    if host is some(place) { place.has(guest, strings) }
-  }
-}
 
 // Returns, for each string, a place where it's found whole inside another, if there is one.
 //

@@ -1,11 +1,11 @@
-// The greedy step: joins strings into chains, longest overlap first.
+// Keeps track of the chains that strings are joined into. Which join comes next is decided by
+// sieve_joins.stet or index_joins.stet, which both use this.
 //
 // No string is inside another, so two chains overlap just as much as the last string of one does
 // with the first of the other. Only those ends need to be tracked, and no bytes are moved.
 
 part proofs/joins
 
-import ./index { Index, NodeId, is_ending, root }
 import ./strings { agree }
 
 // The string that comes next in a chain, and how many of its bytes are already there.
@@ -152,42 +152,4 @@ pub fn Joiner.into_chains(take self) -> Chains {
   }
 
   Chains { firsts, spots: @spots, joins: take @joins }
-}
-
-// The last string of a chain, and the longest of its overlaps that hasn't been tried.
-type OpenEnd { string: u32, overlap: NodeId }
-
-// A higher node is longer, or as long and later in byte order.
-fn is_tried_first(a: OpenEnd, b: OpenEnd) -> Bool {
-  a.overlap > b.overlap or (a.overlap == b.overlap and a.string < b.string)
-}
-
-// Joins the given strings of the index, none of which may be inside another.
-pub fn join_greedily(index: Index, is_included: [Bool]) -> Chains {
-  proved require index.is_whole()
-
-  claim result.have_just(is_included) and are_true_joins(result.joins, index.all)
-
-  var joiner = Joiner(is_included), open_ends = Heap<OpenEnd>()
-  for string, leaf in index.leaves {
-    if not is_included[string] { continue }
-    open_ends.push(OpenEnd { string: u32(string), overlap: index.link(leaf) }, is_tried_first)
-  }
-
-  while open_ends.pop(is_tried_first) is some(open) and open.overlap != root {
-    invariant joiner.is_included == is_included and are_true_joins(joiner.joins, index.all)
-    invariant every open in open_ends.items() { open.is_good(index, is_included) }
-
-    (from, end) = index.strings_from(open.overlap)
-    if not joiner.try_join(
-      open.string,
-      u32(from),
-      u32(end),
-      () => u32(index.length(open.overlap)),
-    ) {
-      open_ends.push(OpenEnd { ..open, overlap: index.link(open.overlap) }, is_tried_first)
-    }
-  }
-
-  joiner.into_chains()
 }

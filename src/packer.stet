@@ -1,14 +1,21 @@
 // Packs byte strings into one, by the greedy approach to the shortest common superstring.
+//
+// There are two ways to arrange the strings, which give the same result. Each first finds the
+// strings that are inside others (hosts.stet), and then joins the rest into chains (joins.stet).
+// - The sieve goes by hashed windows, on all cores: sieve.stet, lookup.stet and sieve_joins.stet.
+// - The index is a trie, which takes linear time on any bytes: index.stet and index_joins.stet.
 
 part proofs/packer
 
 import ./byte_strings { ByteStrings }
-import ./index { Index, Inside, are_true_hosts }
+import ./hosts { Inside, are_true_hosts }
+import ./index { Index }
+import ./index_joins { join_by_index }
 import ./joins { Chains, Join, are_true_joins }
 import ./lookup { Budget, OverBudget }
-import ./overlaps
 import ./packed_data { PackedData }
 import ./sieve
+import ./sieve_joins { join_by_sieve }
 import ./strings { Strings, agree }
 
 pub data Packing {
@@ -55,7 +62,7 @@ fn arrange_by_sieve(strings: Strings, max_cost: Int) -> Arrangement fails OverBu
 
   var budget = Budget { left: max_cost }
   sieve.Sifted { hosts, marks } = take sieve.sift(strings, edit budget)
-  chains = overlaps.join_greedily(strings, marks, hosts.map(host => host is none), edit budget)
+  chains = join_by_sieve(strings, marks, hosts.map(host => host is none), edit budget)
   Arrangement { hosts, chains }
 }
 
@@ -64,7 +71,7 @@ fn arrange_by_index(strings: Strings) -> Arrangement {
 
   index = Index(strings.slices())
   hosts = index.find_hosts()
-  chains = joins.join_greedily(index, hosts.map(host => host is none))
+  chains = join_by_index(index, hosts.map(host => host is none))
   Arrangement { hosts, chains }
 }
 

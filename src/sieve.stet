@@ -10,7 +10,7 @@ import masks
 import parallel
 import cpu/simd
 import cpu/simd512
-import ./index { Inside, are_true_hosts }
+import ./hosts { Inside, are_true_hosts }
 import ./lookup {
   Budget, Level, Lookup, OverBudget, hash_of, level_count, level_of, max_width, powers,
   prefetch_distance, prefetch_window, width_of,

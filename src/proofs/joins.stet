@@ -45,11 +45,3 @@ spec fn moved_behind(spots: [Spot], first: Int, end: Spot) -> [Spot] {
     }
   })
 }
-
-spec fn OpenEnd.is_good(self, index: Index, is_included: [Bool]) -> Bool {
-  @string < is_included.size
-    and is_included[@string]
-    and @string < index.all.size
-    and @overlap < index.spelled.size
-    and is_ending(index.spelled[@overlap], index.all[@string])
-}

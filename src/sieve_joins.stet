@@ -1,4 +1,4 @@
-// The greedy step, from the sieve's marks: joins strings into chains, longest overlap first.
+// The sieve's way to join strings into chains, longest overlap first. It works from the marks.
 //
 // It goes down a level at a time, and looks up only the beginnings that are still free. The last
 // string of each chain *offers* its longest overlap with one of those. The offers of one size are
@@ -33,7 +33,7 @@ const max_parts = 32
 const cost_of_round = 200
 
 // Joins the given strings, none of which may be inside another.
-pub fn join_greedily(
+pub fn join_by_sieve(
   strings: Strings,
   marks: [u64],
   is_included: [Bool],

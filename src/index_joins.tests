@@ -1,5 +1,7 @@
+import ./joins { Join }
+
 fn chains_of(words: [Str]) -> Chains {
-  join_greedily(Index(words.map(word => word.bytes)), List.filled(words.size, true))
+  join_by_index(Index(words.map(word => word.bytes)), List.filled(words.size, true))
 }
 
 test "the longest overlap wins a beginning, and the loser tries a shorter one" {
@@ -19,6 +21,6 @@ test "a chain is never closed into a ring" {
 }
 
 test "a string that's left out isn't joined" {
-  chains = join_greedily(Index(["ab".bytes, "bc".bytes]), [true, false])
+  chains = join_by_index(Index(["ab".bytes, "bc".bytes]), [true, false])
   expect chains.firsts == [0] and chains.joins == [none, none]
 }
