@@ -1,6 +1,4 @@
-import ./samples
-
-const letters = "abcdefghijklmnopqrstuvwxyz0123456789"
+import ./samples { Small, Start, letters }
 
 // Each bank's used bytes, and each asset's bank and offset.
 data Outcome { banks: List<Text>, places: List<(Int, Int)> }
@@ -73,10 +71,6 @@ fn plainly_laid_out(slices: [(Int, Int)], bank_size: Int) -> Outcome {
 
   Outcome { banks, places }
 }
-
-// With so few places, random assets often touch, nest or coincide.
-type Start = Int where 0 <= it <= 30
-type Small = Int where 0 <= it <= 6
 
 test "assets are placed by the plain rules, and read back from there" (
   drawn: List<(Start, Small)>,

@@ -1,7 +1,5 @@
 import ./chip { Number }
-import ./samples
-
-const letters = "abcdefghijklmnopqrstuvwxyz0123456789"
+import ./samples { Small, Start, letters }
 
 fn chip_of(bank_size: u32?, banks: u32? = none, base: u32 = 0) -> Chip {
   Chip {
@@ -34,9 +32,6 @@ test "an address doesn't wrap" {
   expect build(cartridge.decode(image), chip_of(none, base: 0xffff_ffff)).lines(1)
     == "BANK_000001 = 0\nADDR_000001 = 4294967296\nSIZE_000001 = 2\n"
 }
-
-type Start = Int where 0 <= it <= 30
-type Small = Int where 0 <= it <= 6
 
 test "the console finds every asset where the table says, however the ROM is cut into parts" (
   drawn: List<(Start, Small)>,

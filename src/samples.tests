@@ -12,9 +12,10 @@ pub fn byte_strings_of(assets: [List<u8>]) -> ByteStrings {
 // from one source of runs and recurring phrases, and some have a byte changed.
 pub fn cuts(seed: Int, count: Int) -> List<List<u8>> {
   var rng = random.new(seed)
-  letters = 2 + rng.below(6)
+  alphabet_size = 2 + rng.below(6)
   longest_run = [3, 12, 40, 300][rng.below(4)]
-  phrases = List.filled_by(6, _ => List.filled_by(1 + rng.below(20), _ => u8(rng.below(letters))))
+  phrases =
+    List.filled_by(6, _ => List.filled_by(1 + rng.below(20), _ => u8(rng.below(alphabet_size))))
   var source = List<u8>()
   while source.size < 1500 {
     source.extend(phrases[rng.below(phrases.size)])
@@ -26,6 +27,16 @@ pub fn cuts(seed: Int, count: Int) -> List<List<u8>> {
     var asset = copy source[rng.below(source.size - size + 1)..][..size]
     if size > 0 and rng.below(4) == 0 { asset[rng.below(size)] = u8(rng.below(256)) }
     asset
+  })
+}
+
+// Returns assets that often begin alike or are equal. Each is a short or a long run of zeros, which
+// look like a sort key's padding, and then up to three bits.
+pub fn zero_runs(seed: Int) -> List<List<u8>> {
+  var rng = random.new(seed)
+  List.filled_by(rng.below(70), _ => {
+    zeros = if rng.below(2) == 0 { rng.below(16) } else { 150 + rng.below(16) }
+    List.filled(zeros, u8(0)) + List.filled_by(rng.below(4), _ => u8(rng.below(2)))
   })
 }
 
@@ -56,3 +67,11 @@ pub fn of_slices(slices: [(Int, Int)], data: [u8]) -> List<u8> {
 
   encode(entries, data)
 }
+
+// Data for such a cartridge, in which each byte shows where it came from.
+pub const letters = "abcdefghijklmnopqrstuvwxyz0123456789"
+
+// A slice of `letters`, as a start and a size. With so few places, random assets often touch, nest
+// or coincide.
+pub type Start = Int where 0 <= it <= 30
+pub type Small = Int where 0 <= it <= 6

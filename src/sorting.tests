@@ -1,4 +1,3 @@
-import random
 import ./samples
 
 fn plain_order(strings: [List<u8>]) -> List<u32> {
@@ -17,11 +16,7 @@ test "the quick sort matches a plain one on any bytes" (strings: List<List<u8>>)
 }
 
 test "the same, where strings begin alike or are equal, and zeros look like a key's padding" {
-  var rng = random.new(each(0..20))
-  expect_plain_order(List.filled_by(rng.below(70), _ => {
-    zeros = if rng.below(2) == 0 { rng.below(16) } else { 150 + rng.below(16) }
-    List.filled(zeros, u8(0)) + List.filled_by(rng.below(4), _ => u8(rng.below(2)))
-  }))
+  expect_plain_order(samples.zero_runs(each(0..20)))
 }
 
 test "a wrong order is put right" {

@@ -1,7 +1,7 @@
-import random
+import ./samples
 
 fn expect_plain_strings(assets: [List<u8>]) {
-  all = ByteStrings.of(assets.map(asset => asset[..]))
+  all = samples.byte_strings_of(assets)
   strings = Strings(all)
   var expected = assets.sorted()
   expected.dedup()
@@ -26,9 +26,5 @@ fn expect_plain_strings(assets: [List<u8>]) {
 test "matches a plain sort on any bytes" (assets: List<List<u8>>) { expect_plain_strings(assets) }
 
 test "matches a plain sort where assets begin alike, and zeros look like a key's padding" {
-  var rng = random.new(each(0..20))
-  expect_plain_strings(List.filled_by(rng.below(70), _ => {
-    zeros = if rng.below(2) == 0 { rng.below(16) } else { 150 + rng.below(16) }
-    List.filled(zeros, u8(0)) + List.filled_by(rng.below(4), _ => u8(rng.below(2)))
-  }))
+  expect_plain_strings(samples.zero_runs(each(0..20)))
 }
