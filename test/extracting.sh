@@ -26,10 +26,10 @@ done
 expect_refusal exists extract cart many
 
 # Adds an empty file of this hidden name to many/a, and makes the cartridge `foreign`, which has it.
-# Another packer could make that, but `pack` won't. So the file is packed with + in place of its dot,
-# and then that byte is changed back in the cartridge, and the checksum in its last four bytes is
-# made again. Nothing else there reads "a/+". The names stay in order, since both + and . sort
-# before all the other names in many/a.
+# Another packer could make that, but `pack` won't. So the file is packed with + in place of its
+# dot, that byte is changed back in the cartridge, and the checksum in its last four bytes is made
+# again. Nothing else there reads "a/+". The names stay in order, since both + and . sort before all
+# the other names in many/a.
 pack_with_hidden() {
   disguised="many/a/+${1#.}"
   : > "$disguised"
