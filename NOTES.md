@@ -26,6 +26,7 @@
     takes seconds at most for 200,000 assets, however many banks they fill.
 
 ## Other rules
+### Packing
 - Among overlaps of one length, the one whose bytes sort last is joined first. Then the left piece
   whose last asset's bytes sort first wins, and then the right piece whose first asset's do. Pieces
   that overlap nothing more are laid out in the order of their first assets' bytes. So the packed
@@ -33,48 +34,31 @@
 - An asset that another begins with lies at the start of the first such asset, in order of their
   bytes. Any other that's inside some lies in the one that has it nearest its start, and then the
   first.
-- Unless it's hidden, `pack` refuses a link or a special file, and a name that isn't UTF-8 or has
-  control characters or marks that change the direction of text. It refuses a cartridge that would
-  be inside the folder, even through a link or under a hidden name.
-- Empty folders, modes and times aren't kept.
-- `pack` refuses to replace a file whose beginning can't be read, even if it's empty. A link is judged
-  by the file that it leads to. A fault in the packed folder is reported before any such refusal.
-- Nothing is read from a pipe, a device, or standard output or error, even if the shell has sent that
-  stream to a file. A file that's named in any other way is judged, as in `pack game log >> log` or
-  `pack game /dev/fd/3 3>> log`.
-- `pack` can write to a pipe that's its standard output or error, but refuses a named one.
-- `pack` prints no summary if the cartridge goes to standard output, as with `/dev/stdout`.
 - An empty asset is allowed. It lies at 0, and shares nothing.
-- The assets together, and the cartridge, each have to be under 4 GiB, as offsets have 32 bits.
-- A game of hundreds of megabytes needn't pack quickly if it has a long blank asset or tone.
+- What's hidden isn't read, so nothing in it is a fault. The packed folder's own path may have hidden
+  names, and it may be a ROM's own folder.
+- A scratch name is refused in capitals too, and even on an empty folder.
+- Of several subfolders with a ROM, `pack` names the one whose assets.inc would be listed first. It
+  reports any other fault in the game before that, and a file that it won't replace after.
+- The cartridge can't be inside the folder even through a link, or under a hidden name.
+- `pack` refuses to replace a file whose beginning can't be read, even if it's empty. A link is judged
+  by the file that it leads to.
+- `pack` reads nothing from a destination that's a pipe, a device, or standard output or error, even
+  if the shell has sent that stream to a file. A file that's named in any other way is judged, as in
+  `pack game log >> log` or `pack game /dev/fd/3 3>> log`.
+- `pack` can write to a pipe that's its standard output or error, but refuses a named one. It prints
+  no summary if the cartridge goes to standard output.
+
+### Reading
 - A cartridge is also refused if it has bytes after its end, a wrong checksum, or names that are
   invalid, repeated or out of order.
 - A cartridge that comes through a pipe is held whole before it's checked, and refused at 4 GiB.
-- A new folder for `extract` or `rom` has to be inside one that exists. `new/.` makes `new`, and
-  `link/.` is refused as the link is. So is a folder that I can't list, as it may not be empty.
-- An earlier ROM's two files have to be plain files, and not links.
-- Whatever else is beside an earlier ROM stays. If assets.inc can't be read, `rom` says why, and
-  replaces nothing.
-- A rebuilt ROM's two files get the old ones' mode, owner and group. But only root can keep another
-  user's as the owner, and if I may not give them that group, their mode is narrowed with a warning.
-- A `rom` that's killed, or whose disk fails, while it replaces an earlier ROM may leave scratch
-  files, `.partial-tree-of-…`, in the folder. rom.bin may then be missing, having been set aside as
-  `.partial-tree-of-old-rom.bin`. That counts as the folder's rom.bin, so the next run is accepted,
-  and clears the scratch files away.
-- A folder that has only a command's own scratch names counts as empty for that command, which
-  clears them away. The other command refuses it.
-- Runs of `rom` into a folder that exists take turns, by a lock on it. `extract` doesn't wait, and
-  refuses an empty folder that's locked as busy. Of two runs that are making a new folder at once,
-  one may be refused so too.
-- `pack` and `extract` refuse a path of more than 128 parts, as `a/b/c` has three. The other
-  commands read a cartridge that has one.
-- An `extract` or a `rom` that's killed leaves a scratch folder, `.partial-tree-of-…`, beside a new
-  target. `pack` refuses such a name, in capitals too, and even an empty folder's. So does
-  `extract`, in a cartridge from elsewhere, whose assets `cat` and `rom` can still read.
-- `extract` may sync the whole disk. It does so several times while it writes a cartridge of 256
-  assets or more, and so waits for what other programs have written there.
+- Another packer's cartridge may have names that `pack` wouldn't take. Hidden ones are fine. Only
+  `extract` refuses a scratch name, a path of more than 128 parts, or both `a` and `a/b`.
 - Assets share bytes only if they lie on the same bytes of the cartridge. Equal bytes in two places
   aren't reported.
+
+### Making a ROM
 - `rom` puts an empty asset at offset 0 of bank 0, and opens no bank for it. So a ROM of nothing else
   has 0 banks and 0 bytes, unless `--banks` asks for some.
 - `rom` takes the other assets in order of their start in the cartridge, the longer first. "The last"
@@ -90,3 +74,17 @@
 - In `rom`'s options, hex digits may be of either case, but `0X`, a sign and `_` are refused. A
   leading zero doesn't mean octal. If an option is repeated, only its last value is looked at.
 - If only its summary can't be printed, `rom` exits with 1 but keeps the finished folder.
+
+### The folder that `rom` or `extract` writes to
+- `new/.` makes `new`, and `link/.` is refused as the link is. "It already exists" has the path as I
+  typed it.
+- A run that's killed while it makes a new folder leaves its scratch folder beside the target. Of two
+  runs that make one at once, one may be refused as busy.
+- A folder that has only a command's own scratch names counts as empty for that command, which
+  clears them away. The other command refuses it.
+- While a folder has no rom.bin, `.partial-tree-of-old-rom.bin` counts as one.
+- If an earlier assets.inc can't be read, `rom` says why, and replaces nothing.
+- A rebuilt ROM's permissions are its mode, owner and group. But only root can keep another user as
+  the owner, and if I may not give the files that group, their mode is narrowed with a warning.
+- `extract` may sync the whole disk. It does so several times while it writes a cartridge of 256
+  assets or more, and so waits for what other programs have written there.
